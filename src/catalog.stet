@@ -1,0 +1,94 @@
+// The file list: which files the photographer has exported, and which picture each one shows.
+import csv
+import ./sheet
+
+// A width or a height. The limit is far beyond any picture or screen, and keeps the products that
+// compare proportions exact.
+pub type Pixels = Int where 1 <= it <= 1_000_000, "must be from 1 to 1,000,000"
+
+pub type ByteCount = Int where it >= 1, "must be at least 1"
+
+// What the versions of one picture have in common. Formats are kept apart, since a `srcset` has no
+// way to say that a browser may be unable to show one of its files.
+pub data Picture { name: PictureName, format: Text }
+
+pub type PictureName = labeled(Text) | from_path(Text)
+
+// One exported file. Its path starts at the site's top folder.
+pub data Version { path: Text, width: Pixels, height: Pixels, bytes: ByteCount, picture: Picture }
+
+pub type Catalog {
+  by_path: Map<Text, Version> = Map(),
+  by_picture: Map<Picture, List<Version>> = Map(),
+}
+
+pub fn Catalog.find(self, path: Str) -> read Version? { @by_path.get(path) }
+
+pub fn Catalog.versions_of(self, picture: Picture) -> [Version] { @by_picture.get(picture) else [] }
+
+data Row { path: Text, width: Pixels, height: Pixels, bytes: ByteCount, picture: Text? }
+Row is csv.Csv
+
+pub fn parse(text: Str) -> Catalog {
+  var catalog = Catalog {}
+  for (line, row) in sheet.rows<Row>(text, optional: ["picture"]) {
+    path = plain_path(row.path)
+      else fail sheet.Invalid { line, message: "the path must name a file inside the site" }
+    if catalog.by_path.has(path) {
+      fail sheet.Invalid { line, message: "{path} is listed twice" }
+    }
+
+    picture = picture_of(path, row)
+    version = Version { path, width: row.width, height: row.height, bytes: row.bytes, picture }
+    catalog.by_picture.get_or_insert(picture, []).push(version)
+    catalog.by_path[path] = version
+  }
+
+  catalog
+}
+
+// Spells a path one way, so that `./img/a.jpg`, `/img/a.jpg` and `img\a.jpg` are the same file.
+fn plain_path(written: Str) -> Text? {
+  slashed = written.replace("\\", "/")
+  names = slashed.split('/').filter(name => name != "" and name != ".")
+  if names.is_empty() or names.has("..") { return none }
+  names.join("/")
+}
+
+fn picture_of(path: Str, row: Row) -> Picture {
+  (stem, format) = match path.cut_last('.') {
+    (before, some(extension)) if not extension.has('/') => (before, extension.lower_ascii())
+    else => (path, "")
+  }
+
+  name: PictureName = if row.picture is some(label) {
+    :labeled(label)
+  } else {
+    :from_path(without_size(stem, row.width, row.height))
+  }
+
+  Picture { name, format: if format == "jpeg" { "jpg" } else { format } }
+}
+
+// Only a number that is the file's own size counts as a size. Any other may be what tells two
+// photographs apart, as in IMG_4021 and IMG_4022. Exports are often named for their long edge.
+fn without_size(stem: Str, width: Pixels, height: Pixels) -> Str {
+  long_edge = max(width, height)
+  sizes: List<Text> = [
+    "{width}",
+    "{width}w",
+    "{width}px",
+    "{long_edge}",
+    "{long_edge}px",
+    "{width}x{height}",
+  ]
+
+  for size in sizes {
+    for separator in ["-", "_"] {
+      name = stem.strip_suffix("{separator}{size}") else continue
+      return name
+    }
+  }
+
+  stem
+}

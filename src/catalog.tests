@@ -1,0 +1,64 @@
+const header = "path,width,height,bytes\n"
+
+fn is_one_picture(first: Str, second: Str) -> Bool {
+  catalog = parse("{header}{first},9\n{second},9\n")
+  catalog.by_picture.size == 1
+}
+
+fn complaint(text: Str) -> Text {
+  _ = parse(text) catch e { return "line {e.line}: {e.message}" }
+  ""
+}
+
+test "a file is found by its path, with its numbers" {
+  catalog = parse("{header}./img/a.jpg,1600,1067,300000\n")
+  version = catalog.find("img/a.jpg") else panic("it's listed")
+  expect (version.width, version.height, version.bytes) == (1600, 1067, 300000)
+  expect catalog.find("a.jpg") is none
+}
+
+test "a spreadsheet's export is read" {
+  catalog = parse("\u{feff}Bytes; Path; Height; Width; Camera\r\n9; img\\a, b.jpg; 2; 3; M6\r\n")
+  expect catalog.find("img/a, b.jpg")?.width == 3
+}
+
+test "a name may end in the file's own size" {
+  size = each("-800", "_800", "-800w", "-800px", "-1200", "-1200px", "-800x1200")
+  expect is_one_picture("a.jpg,2000,3000", "a{size}.jpg,800,1200")
+}
+
+test "any other difference in the name makes another picture" {
+  expect not is_one_picture("IMG_4021.jpg,1600,1067", "IMG_4022.jpg,800,533")
+  expect not is_one_picture("a-1600.jpg,1600,1067", "a-tight-800.jpg,800,533")
+  expect not is_one_picture("a.jpg,1600,1067", "a800.jpg,800,533")
+  expect not is_one_picture("2024/a-1600.jpg,1600,1067", "2025/a-800.jpg,800,533")
+}
+
+test "formats are kept apart" {
+  expect not is_one_picture("a.jpg,1600,1067", "a-800.webp,800,533")
+  expect is_one_picture("a.JPG,1600,1067", "a-800.jpeg,800,533")
+}
+
+test "a label joins files or parts them, whatever their names" {
+  catalog = parse("""
+    path,width,height,bytes,picture
+    large/1.jpg,1600,1067,9,a
+    small/1.jpg,800,533,9,a
+    a.jpg,1600,1067,9,
+    a-800.jpg,800,533,9,tight
+    """)
+  groups = catalog.by_picture.map((_, versions) => versions.map(each => each.path).join(" "))
+  expect groups == ["large/1.jpg small/1.jpg", "a.jpg", "a-800.jpg"]
+}
+
+test "a mistake is reported with its line" {
+  expect complaint("{header}a.jpg,1,1,1\n./a.jpg,2,2,2\n") == "line 3: a.jpg is listed twice"
+  expect complaint("{header}../a.jpg,1,1,1\n")
+    == "line 2: the path must name a file inside the site"
+  expect complaint("{header}a.jpg,0,1,1\n") == "line 2: width: must be from 1 to 1,000,000"
+  expect complaint("{header}a.jpg,1,1,0\n") == "line 2: bytes: must be at least 1"
+  expect complaint("{header}a.jpg,1,1,big\n").starts_with("line 2: bytes: ")
+  expect complaint("{header}a.jpg,1,1\n").starts_with("line 2: ")
+  expect complaint("path,width,height\n") == "line 1: the header has no column named bytes"
+  expect complaint(each("a.jpg,1,2,3\n", "")) == "line 1: the header has no column named path"
+}
