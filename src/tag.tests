@@ -1,0 +1,72 @@
+import html
+
+fn with_width(tag: Str) -> Text { with_attribute(tag, :width, "8").utf8_lossy() }
+
+test "a new attribute goes after the last one" {
+  expect with_width("<img>") == `<img width="8">`
+  expect with_width(`<IMG  alt='a > b &amp; c'  />`) == `<IMG  alt='a > b &amp; c' width="8"  />`
+  expect with_width("<img src=a.jpg ismap >") == `<img src=a.jpg ismap width="8" >`
+  expect with_width(`<img data-width=3 alt="width=4">`)
+    == `<img data-width=3 alt="width=4" width="8">`
+}
+
+test "a tag with an attribute to a line stays that way" {
+  expect with_width("<img\r\n\tsrc=a\r\n>") == "<img\r\n\tsrc=a\r\n\twidth=\"8\"\r\n>"
+}
+
+test "an old value is replaced where it stands" {
+  old_one = each("width=3", "WIDTH = '3'", `width="3"`, "width")
+  expect with_width("<img a {old_one}  b>") == `<img a width="8"  b>`
+  expect with_width("<img width=>") == `<img width="8">`
+}
+
+test "a value that's already right keeps its spelling" {
+  expect with_width("<img WIDTH = 8>") == "<img WIDTH = 8>"
+}
+
+test "of a repeated attribute, the one that a browser reads is set" {
+  expect with_width("<img width=1 width=2>") == `<img width="8" width=2>`
+}
+
+test "text with a typo in it isn't split" {
+  expect with_width("<img alt=>") == `<img width="8" alt=>`
+  expect with_width(`<img alt="the "blue" hour">`) == `<img width="8" alt="the "blue" hour">`
+  expect with_width("<img src=a <figcaption>") == `<img width="8" src=a <figcaption>`
+}
+
+table Fragment | text: Str {
+  space        | " "
+  line         | "\n"
+  form_feed    | "\u{c}"
+  slash        | "/"
+  equals       | "="
+  quote        | "\""
+  apostrophe   | "'"
+  bracket      | "<"
+  close        | ">"
+  alt          | " alt"
+  quoted       | "=\"é &amp;\""
+  width        | " width"
+  loading      | " LOADING"
+  word         | "x"
+}
+
+fn read_back(source: Str) -> html.Tag? {
+  var tokens = html.tokenizer(source)
+  :start(tag) = try tokens.next() else return none
+  if tokens.position == source.size { tag } else { none }
+}
+
+test "however a tag is written, a browser sees the new value and no other change" (
+  fragments: List<Fragment>,
+  attribute: Attribute,
+) {
+  source = "<img {fragments.map(fragment => fragment.text).join("")}>"
+  before = read_back(source) else return
+  changed = with_attribute(source, attribute, "8")
+  after = read_back(changed.utf8_lossy()) else panic("it's no longer one tag")
+  expect after.get(attribute.name) == "8"
+  expect after.attributes.filter(((name, _)) => name != attribute.name)
+    == before.attributes.filter(((name, _)) => name != attribute.name)
+  expect with_attribute(changed, attribute, "8") == changed
+}
