@@ -1,0 +1,123 @@
+// Reads a page as a series of elements that open and close, supplying the end tags that HTML lets
+// an author leave out.
+import html
+import html/scan
+
+// Every `open` has its `close`, except for the elements that are still open when the page ends.
+// `text` holds a number of characters, counting a space after each word.
+pub type Event = open(Element) | close | text(Size)
+
+// `start..end` is where the start tag is in the page's bytes.
+pub data Element { tag: html.Tag, start: Size, end: Size }
+
+pub fn events(page: [u8]) -> List<Event> {
+  source = as_text(page)
+  var tokens = html.tokenizer(source), outline = Outline {}
+  loop {
+    var start = tokens.position
+    token = tokens.next() else break
+    match token {
+      :start(tag) => {
+        // The tokenizer passes over markup that means nothing, such as </>, without a token.
+        while start < tokens.position and scan.markup_at(page, start) is not :start_tag {
+          start += 1
+        }
+
+        outline.open(Element { tag, start, end: tokens.position })
+      }
+      :end(name) => outline.close_named(name)
+      :text(text) => outline.add_text(text)
+      :comment(_) => {}
+    }
+  }
+
+  outline.events
+}
+
+// Whether an element begins and ends a line, unless a style sheet says otherwise.
+pub table is_block(name: Str) -> Bool {
+  "address" or "article" or "aside" or "blockquote" or "center" or "details" or "div" => true
+  "dd" or "dl" or "dt" or "fieldset" or "figcaption" or "figure" or "footer" or "form" => true
+  "h1" or "h2" or "h3" or "h4" or "h5" or "h6" or "header" or "hgroup" or "hr" or "li" => true
+  "main" or "menu" or "nav" or "ol" or "p" or "pre" or "section" or "summary" => true
+  "table" or "tr" or "ul" => true
+  else                    => false
+}
+
+const substitute: u8 = 0x1a
+
+// A page may be in an older encoding, such as Latin-1. Each byte that isn't UTF-8 is replaced by
+// one other byte, so that an offset in the text is the same offset in the page.
+fn as_text(page: [u8]) -> Text {
+  var text = "", at = 0
+  while at < page.size {
+    if page.decode_char(at) is some((char, size)) {
+      text.push_char(char)
+      at += size
+    } else {
+      text.push(substitute)
+      at += 1
+    }
+  }
+
+  text
+}
+
+type Outline {
+  events: List<Event> = [],
+  open_names: List<Text> = [],
+
+  // Where each name is in `open_names`, so that a page of unclosed tags doesn't take quadratic
+  // time.
+  depths: Map<Text, List<Size>> = Map(),
+}
+
+fn Outline.open(edit self, take element: Element) {
+  name = element.tag.name
+  if is_block(name) { @close_within(["p"], ["td", "th", "button", "template"]) }
+  match name {
+    "li" => @close_within(["li"], ["ul", "ol", "menu", "template"])
+    "dt" | "dd" => @close_within(["dt", "dd"], ["dl", "template"])
+    "td" | "th" => @close_within(["td", "th"], ["table", "template"])
+    "tr" => @close_within(["tr"], ["table", "template"])
+    else => {}
+  }
+
+  // In HTML itself, <div/> only opens a div.
+  is_empty = html.is_void(name)
+    or (element.tag.is_self_closing and (element.tag.foreign or name is "svg" | "math"))
+
+  @events.push(:open(element))
+  if is_empty {
+    @events.push(:close)
+  } else {
+    @depths.get_or_insert(name, []).push(@open_names.size)
+    @open_names.push(name)
+  }
+}
+
+// A browser puts whatever follows </body> back inside the body.
+fn Outline.close_named(edit self, name: Str) {
+  if name is not "body" | "html" { @close_within([name], []) }
+}
+
+// Closes the innermost element that has one of `names`, unless one of `fences` is open inside it.
+fn Outline.close_within(edit self, names: [Str], fences: [Str]) {
+  depth = @innermost(names) else return
+  if @innermost(fences) is some(fence) and fence > depth { return }
+  while @open_names.size > depth {
+    name = @open_names.pop() else panic("the list isn't empty")
+    _ = @depths.get_or_insert(name, []).pop()
+    @events.push(:close)
+  }
+}
+
+fn Outline.innermost(self, names: [Str]) -> Size? {
+  names.filter_map(name => (try @depths.get(name)).last()).max()
+}
+
+fn Outline.add_text(edit self, text: Str) {
+  var length = 0
+  for word in text.words() { length += word.char_count() + 1 }
+  if length > 0 { @events.push(:text(length)) }
+}
