@@ -10,6 +10,8 @@ pub type Event = open(Element) | close | text(Size)
 // `start..end` is where the start tag is in the page's bytes.
 pub data Element { tag: html.Tag, start: Size, end: Size }
 
+pub fn Element.is_image(self) -> Bool { @tag.name == "img" }
+
 pub fn events(page: [u8]) -> List<Event> {
   source = as_text(page)
   var tokens = html.tokenizer(source), outline = Outline {}

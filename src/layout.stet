@@ -1,0 +1,181 @@
+// Estimates how far down a page each picture begins. It knows no style sheet, only the container
+// list, and it counts no margins or large type. So it tends to place pictures too high, which at
+// worst loads one early.
+import html
+import html/appearance
+import ./catalog { Pixels }
+import ./containers { Container, Containers }
+import ./outline { Event }
+
+// These suit a browser's default type.
+const character_width = 8
+const text_line_height = 24
+
+pub data Dimensions { width: Pixels, height: Pixels }
+
+// Where a picture begins. `width` is the room that it has, which is the screen's if it's in no
+// listed container.
+pub data Place { top: Int, width: Pixels, is_contained: Bool, is_shown: Bool }
+
+// Returns the place of each `img` among `events`. `dimensions` has an item for each of them too.
+pub fn places(
+  events: [Event],
+  dimensions: [Dimensions?],
+  containers: Containers,
+  screen_width: Pixels,
+) -> List<Place> {
+  var layout = Layout.new(screen_width, containers.find(html.Tag { name: "body" }))
+  var found = List<Place>()
+  for event in events {
+    match event {
+      :open(element) => {
+        listed = containers.find(element.tag)
+        layout.open(element.tag, listed)
+        if element.is_image() {
+          found.push(layout.add_picture(dimensions[found.size], listed))
+        }
+      }
+      :close => layout.close()
+      :text(characters) => layout.add_text(characters)
+    }
+  }
+
+  found
+}
+
+// The screen, a listed container, or a cell of a grid. Its contents fill lines from the top down.
+type Area {
+  container: Container,
+  is_contained: Bool,
+  line_top: Int,
+  line_height: Int = 0,
+  line_width: Int = 0,
+  cells_in_line: Int = 0,
+}
+
+fn Area.bottom(self) -> Int { @line_top + @line_height }
+
+fn Area.end_line(edit self) {
+  @line_top = @bottom()
+  @line_height = 0
+  @line_width = 0
+  @cells_in_line = 0
+}
+
+// Returns the top of the next cell. An area that isn't a grid has one cell to a line.
+fn Area.start_cell(edit self) -> Int {
+  if @container.columns == 1 or @cells_in_line == @container.columns { @end_line() }
+  @cells_in_line += 1
+  @line_top
+}
+
+fn Area.end_cell(edit self, bottom: Int) {
+  @line_height = max(@line_height, bottom - @line_top)
+  if @container.columns == 1 { @end_line() }
+}
+
+// Puts a picture beside what's on the line if it fits there, and returns its top.
+fn Area.add_inline(edit self, width: Int, height: Int) -> Int {
+  if @line_width > 0 and @line_width + width > @container.width { @end_line() }
+  @line_width += width
+  @line_height = max(@line_height, height)
+  @line_top
+}
+
+fn Area.add_text(edit self, characters: Size) {
+  width = min(@line_width, @container.width) + characters * character_width
+  wraps = (width - 1) / @container.width
+  @line_height = max(@line_height, text_line_height)
+  if wraps > 0 {
+    @line_top = @bottom() + (wraps - 1) * text_line_height
+    @line_height = text_line_height
+  }
+
+  @line_width = width - wraps * @container.width
+}
+
+// What has to be done when an element closes.
+type Role = hidden | area | block | in_line
+
+type Layout { area: Area, outer_areas: List<Area> = [], roles: List<Role> = [] }
+
+// `body` is the container list's row for it, which applies even if the page leaves out that tag.
+fn Layout.new(screen_width: Pixels, body: Container?) -> Layout {
+  container = Container { width: body?.width else screen_width }
+  Layout { area: Area { container, is_contained: body is not none, line_top: 0 } }
+}
+
+// `listed` is the element's row in the container list.
+fn Layout.open(edit self, element: html.Tag, listed: Container?) {
+  role = @role_of(element, listed)
+  @roles.push(role)
+  match role {
+    :area => {
+      inner = Area {
+        container: listed else Container { width: @area.container.column_width() },
+        is_contained: true,
+        line_top: @area.start_cell(),
+      }
+
+      @outer_areas.push(replace(edit @area, inner))
+    }
+    :block => @area.end_line()
+    :hidden | :in_line => {}
+  }
+}
+
+fn Layout.close(edit self) {
+  match @roles.pop() else panic("only an open element is closed") {
+    :area => {
+      bottom = @area.bottom()
+      @area = @outer_areas.pop() else panic("an element's area is inside another")
+      @area.end_cell(bottom)
+    }
+    :block => @area.end_line()
+    :hidden | :in_line => {}
+  }
+}
+
+fn Layout.add_text(edit self, characters: Size) {
+  if not @is_hidden() and not @is_grid() { @area.add_text(characters) }
+}
+
+// Places the picture whose element has just been opened. It's shrunk to fit, but never stretched,
+// and it takes no room if its dimensions aren't known.
+fn Layout.add_picture(edit self, dimensions: Dimensions?, listed: Container?) -> Place {
+  width = listed?.width else @area.container.column_width()
+  var top = @area.line_top
+  if not @is_hidden() and dimensions is some(natural) {
+    shown_width = min(natural.width, width)
+    top = @area.add_inline(shown_width, natural.height * shown_width / natural.width)
+  }
+
+  is_contained = @area.is_contained or listed is not none
+  Place { top, width, is_contained, is_shown: not @is_hidden() }
+}
+
+fn Layout.is_hidden(self) -> Bool { @roles.last() is some(:hidden) }
+
+fn Layout.is_grid(self) -> Bool { @area.container.columns > 1 }
+
+fn Layout.role_of(self, element: html.Tag, listed: Container?) -> Role {
+  if @is_hidden() or takes_no_room(element) { return :hidden }
+  if element.name == "br" {
+    return if @is_grid() { :in_line } else { :block }
+  }
+
+  if @is_grid() or (listed is not none and element.name != "img") { return :area }
+  if outline.is_block(element.name) { :block } else { :in_line }
+}
+
+// The text in a drawing or a menu isn't laid out in lines, so those are passed over too.
+fn takes_no_room(element: html.Tag) -> Bool {
+  match element.name {
+    "title" | "script" | "style" | "template" | "noscript" | "iframe" | "svg" | "select" => true
+    "dialog" | "details" if element.get("open") is none => true
+    else => {
+      style = appearance.read_style(element.get("style") else "", element.get("hidden"))
+      style.is_displayed == false
+    }
+  }
+}

@@ -1,0 +1,67 @@
+const listed = """
+  container,width,columns
+  main,600,
+  .grid,900,3
+  .small,150,
+  """
+
+// Every picture is 1200 by 800, on a screen that's 1500 wide.
+fn placed(page: Str, rows: Str = listed) -> List<Place> {
+  dimensions = List<Dimensions?>.filled(page.count("<img"), Dimensions { width: 1200, height: 800 })
+  places(outline.events(page), dimensions, containers.parse(rows), 1500)
+}
+
+fn tops(page: Str) -> List<Int> { placed(page).map(place => place.top) }
+
+fn widths(page: Str) -> List<Int> { placed(page).map(place => Int(place.width)) }
+
+test "pictures are shrunk to their container, and never stretched" {
+  expect tops("<main><img><img></main><img><img>") == [0, 400, 800, 1600]
+}
+
+test "a picture has the width of the nearest listed container" {
+  expect widths("<main><p><img><p class=small><a><img></a><p><img class=small></main><img>")
+    == [600, 150, 150, 1500]
+  expect placed("<main><img></main><img>").map(place => place.is_contained) == [true, false]
+  expect placed("<img>", "container,width\nbody,700")[0].width == 700
+}
+
+test "pictures share a line until it's full or a block ends it" {
+  small = "<img class=small>"
+  expect tops("<main>{small.repeat(5)}") == [0, 0, 0, 0, 100]
+  expect tops("<main>{small}<br>{small}<figure>{small}</figure>{small}") == [0, 100, 200, 300]
+}
+
+test "a grid's children fill its rows" {
+  cell = each("<img>", "<a><img></a>", "<li><img>")
+  page = "<ul class=grid>{cell.repeat(4)}</ul><img>"
+  expect tops(page) == [0, 0, 0, 200, 400]
+  expect widths(page) == [300, 300, 300, 300, 1500]
+}
+
+test "a row is as tall as its tallest cell" {
+  expect tops("<div class=grid><img><figure><img><figcaption>Oslo</figure><img><img>")
+    == [0, 0, 0, 224]
+  expect tops("<div class=grid><img><br><script></script>loose<img><img><img>") == [0, 0, 0, 200]
+}
+
+test "text takes a line for each 75 characters of a 600 pixel container" {
+  expect tops("<main><p>{"word ".repeat(15)}</p><img>") == [24]
+  expect tops("<main><p>{"word ".repeat(15)}a</p><img>") == [48]
+  expect tops("<main><p>{"<b>word</b> ".repeat(150)}</p><img>") == [240]
+}
+
+test "what's hidden takes no room" {
+  (before, after) = each(
+    ("<template>", "</template>"),
+    ("<noscript>", "</noscript>"),
+    ("<div hidden>", "</div>"),
+    ("<div style='display: none'>", "</div>"),
+    ("<dialog>", "</dialog>"),
+    ("<details>", "</details>"),
+  )
+
+  page = "<title>Oslo</title><style>a</style>{before}<p>words<img>{after}<img>"
+  expect placed(page).map(place => (place.top, place.is_shown)) == [(0, false), (0, true)]
+  expect tops("<details open><img></details><img>") == [0, 800]
+}
