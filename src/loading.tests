@@ -1,0 +1,16 @@
+fn shown(top: Int) -> Place {
+  Place { top, width: 600, is_contained: true, is_shown: true }
+}
+
+fn hidden(top: Int) -> Place { Place { ..shown(top), is_shown: false } }
+
+test "a picture is late if it begins below the first screen" {
+  expect choose([shown(0), shown(899), shown(900), hidden(901)], 900)
+    == [:eager, :eager, :lazy, :lazy]
+  expect choose([], 900).is_empty()
+}
+
+test "the first picture that's shown loads at once, however far down it is" {
+  expect choose([shown(5000), shown(5000)], 900) == [:eager, :lazy]
+  expect choose([hidden(5000), shown(5000), shown(5000)], 900) == [:eager, :eager, :lazy]
+}
