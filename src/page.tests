@@ -1,0 +1,149 @@
+import html
+
+const file_list = """
+  path,width,height,bytes
+  img/harbor.jpg,1600,1067,400000
+  img/harbor-1500.jpg,1500,1000,370000
+  img/harbor-800.jpg,800,533,110000
+  img/harbor-600.jpg,600,600,90000
+  img/harbor-400.jpg,400,267,30000
+  img/harbor-300.jpg,300,300,20000
+  "img/a, b.png",900,1350,50000
+  """
+
+fn test_site() -> Site {
+  Site {
+    catalog: catalog.parse(file_list),
+    containers: containers.parse("container,width,columns\nmain,900,\n.grid,900,3"),
+    screen: Dimensions { width: 1440, height: 900 },
+  }
+}
+
+fn updated_bytes(page: [u8], path: Str = "index.html") -> List<u8> {
+  apply(page, updates(page, path, test_site()))
+}
+
+fn updated(page: Str, path: Str = "index.html") -> Text { updated_bytes(page, path).utf8_lossy() }
+
+// Returns what a browser reads for this attribute in each image tag, or "-" where there's none.
+fn values(page: Str, attribute: Str) -> List<Text> {
+  html.tokens(page).filter_map(token => {
+    :start(start) = token else return none
+    if start.name == "img" { copy (start.get(attribute) else "-") } else { none }
+  })
+}
+
+test "a tag gets its dimensions, its ladder and its container's width" {
+  expect updated("<main><img src=img/harbor.jpg alt='Dawn'></main>")
+    == `<main><img src=img/harbor.jpg alt='Dawn' width="1600" height="1067" `
+      + `srcset="img/harbor-400.jpg 400w, img/harbor-800.jpg 800w, img/harbor.jpg 1600w" `
+      + `sizes="(max-width: 900px) 100vw, 900px" loading="eager"></main>`
+}
+
+test "each crop has a ladder of its own, which suits its container" {
+  page = updated("<div class=grid><img src=img/harbor-600.jpg><img src=img/harbor.jpg>")
+  expect values(page, "srcset") == [
+    "img/harbor-300.jpg 300w, img/harbor-600.jpg 600w",
+    "img/harbor-400.jpg 400w, img/harbor-800.jpg 800w",
+  ]
+}
+
+test "stale values are replaced" {
+  page =
+    updated("<img src='img/a, b.png' width=1 height=2 srcset='x.jpg 2x' sizes=9px loading=lazy>")
+  expect page
+    == `<img src='img/a, b.png' width="900" height="1350" srcset="img/a%2C%20b.png 900w" `
+      + `sizes="100vw" loading="eager">`
+}
+
+test "addresses start from the page's folder, or from its first base element" {
+  expect values(updated("<img src=../img/harbor-400.jpg>", "trips/oslo.html"), "srcset")
+    == ["../img/harbor-400.jpg 400w"]
+  expect values(updated("<base href=img/><base href=x/><img src=harbor-400.jpg>"), "srcset")
+    == ["harbor-400.jpg 400w"]
+}
+
+test "pictures below the first screen load late" {
+  harbor = "<img src=img/harbor.jpg>"
+  expect values(updated("<main>{harbor.repeat(3)}"), "loading") == ["eager", "eager", "lazy"]
+  expect values(updated("<main><p>{"word ".repeat(2000)}</p>{harbor.repeat(2)}"), "loading")
+    == ["eager", "lazy"]
+}
+
+test "a picture that isn't listed only has its loading set, and takes the room that it declares" {
+  src = each("src=x.jpg", "src=../x.jpg", "src=//x.example/img/harbor.jpg", "src=''", "alt=x")
+  expect updated("<img {src} width=1440 height=900 loading=lazy><br><img {src}>")
+    == "<img {src} width=1440 height=900 loading=\"eager\"><br><img {src} loading=\"lazy\">"
+}
+
+test "a page in Latin-1 keeps its bytes" {
+  before = concat([[0xe9], "<img alt='", [0xe9], "'"])
+  expect updated_bytes(concat([before, ">", [0xff]]))
+    == concat([before, " loading=\"eager\">", [0xff]])
+}
+
+// In each piece, § stands where new attributes belong.
+table Piece | text: Str {
+  landscape | "<img src=\"img/harbor.jpg\" alt=\"Dawn &amp; 'mist' > sea\"§>"
+  square    | "<IMG data-width=3 SRC = 'img/harbor-600.jpg?v=2' class=a§ />"
+  portrait  | "<img alt src='/img/a,%20b.png'§\r\n>"
+  unlisted  | "<img src=x.jpg title=é§>"
+  caption   | "<figcaption>Café  &eacute; width=\"3\"\r\n</figcaption>"
+  source    | "<picture><source srcset='img/harbor-300.jpg 300w'>"
+  comment   | "<!-- <img src=img/harbor.jpg> -->"
+  script    | "<script>'<img src=img/harbor.jpg>'</script>"
+  main      | "<main>"
+  grid      | "<div class=grid>"
+  hidden    | "<div hidden>"
+  end       | "</div>"
+  stray     | "</>\u{feff}"
+}
+
+// Puts § in place of each run of attributes that the program could have added.
+fn marked(page: Str) -> Text {
+  var output = "", rest = page
+  while rest.find_bytes(" loading=\"") is some(at) {
+    tag_start = rest[..at].find_last('<') else panic("it's in a tag")
+    start = if rest[tag_start..at].find_bytes(" width=\"") is some(n) { tag_start + n } else { at }
+    output.add("{rest[..start]}§")
+    rest = rest[at..].trim_prefix(" loading=\"eager\"").trim_prefix(" loading=\"lazy\"")
+  }
+
+  output + rest
+}
+
+test "on any page, attributes are only added, and they obey the rules" (pieces: List<Piece>) {
+  plan = pieces.map(piece => piece.text).join("")
+  page = updated(plan.replace("§", ""))
+  expect marked(page) == plan
+  expect updated(page) == page
+  expect (values(page, "loading").first() else "eager") == "eager"
+
+  // Each srcset is checked against the file list's own text.
+  rows = file_list.replace("\"", "").lines().map(line => copy line)
+  for at, list in values(page, "srcset") {
+    if list == "-" { continue }
+    is_square = values(page, "width")[at] == values(page, "height")[at]
+    for entry in list.split_text(", ") {
+      (link, some(width)) = entry.trim_suffix("w").cut(' ') else panic("it has a width")
+      path = link.cut('?').0.trim_prefix("/").percent_decode() else panic("it's well encoded")
+      expect rows.any(row => row.starts_with("{path},{width},"))
+      expect rows.any(row => row.starts_with("{path},{width},{width},")) == is_square
+    }
+  }
+}
+
+test "a damaged page is still updated once and for all" (
+  pieces: List<Piece>,
+  damage: List<(u16, u8?)>,
+) {
+  var page = copy "<p>{pieces.map(piece => piece.text).join("").replace("§", "")}".bytes
+  for (position, new_byte) in damage {
+    if page.is_empty() { break }
+    at = Int(position) % page.size
+    if new_byte is some(byte) { page[at] = byte } else { _ = page.remove(at) }
+  }
+
+  once = updated_bytes(page)
+  expect updated_bytes(once) == once
+}
