@@ -37,7 +37,7 @@ pub fn Base.locate(self, written: Str) -> Target {
   path = text[..path_end].replace("\\", "/")
   if path.starts_with("//") or has_scheme(path) { return :elsewhere }
 
-  from: List<Text>? = if path.starts_with("/") { none } else { folder }
+  from: List<Text>? = if path.starts_with("/") { none } else { copy folder }
   var names: List<Text> = copy (from else [])
   var is_folder = false
   for step in path.split('/') {

@@ -22,6 +22,10 @@ pub type Source =
 // `written` is the tag that takes the image's place.
 pub data Update { image: Image, place: Place, written: List<u8> }
 
+pub fn Update.changes(self, page: [u8]) -> Bool {
+  @written != page[@image.element.start..@image.element.end]
+}
+
 // Returns an update for each image tag, in order. `path` is where the page is in the site.
 pub fn updates(page: [u8], path: Str, site: Site) -> List<Update> {
   events = outline.events(page)
