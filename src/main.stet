@@ -1,11 +1,13 @@
 // The command: reads the two lists, and updates each page in place.
 import cli
 import io
+import printf
 import system
 import ./catalog { Pixels }
 import ./containers
 import ./layout { Dimensions }
-import ./page { Site }
+import ./page { Site, Update }
+import ./report
 import ./sheet
 
 // Fills in the width, height, srcset, sizes and loading of each page's image tags.
@@ -16,6 +18,7 @@ data Options {
   site: cli.File?,              // the site's top folder, if it isn't this one
   screen_width: Pixels = 1440,  // the width of the first screen
   screen_height: Pixels = 900,  // the height of the first screen
+  dry_run: Bool,                // print the tags that would change, and write nothing
 }
 
 type Pages = List<cli.File> where it.size > 0
@@ -26,7 +29,8 @@ Options is cli.Cli {
   containers as "--containers CSV",
   site as "--site FOLDER",
   screen_width as "--screen-width PIXELS",
-  screen_height as "--screen-height PIXELS"
+  screen_height as "--screen-height PIXELS",
+  dry_run as "-n --dry-run"
 }
 
 // Why a list or a page can't be used.
@@ -36,14 +40,14 @@ const failure_code: u8 = 2
 
 fn main() -> u8 {
   options = cli.read<Options>("imgtags") catch e { return cli.report(e) }
-  site = read_site(options) catch e { return report(e) }
-  top = top_folder(options) catch e { return report(Refusal { message: e.unquoted() }) }
+  site = read_site(options) catch e { return refuse(e) }
+  top = top_folder(options) catch e { return refuse(Refusal { message: e.unquoted() }) }
 
   // Pages don't depend on each other, so one that fails doesn't stop the rest.
   var exit_code: u8 = 0
   for file in options.pages {
-    update_page(file, top, site) catch failure {
-      exit_code = report(match failure {
+    update_page(file, top, site, options.dry_run) catch failure {
+      exit_code = refuse(match failure {
         Refusal(refusal) => refusal
         io.Error(e) => Refusal { message: e.unquoted() }
       })
@@ -53,7 +57,7 @@ fn main() -> u8 {
   exit_code
 }
 
-fn report(refusal: Refusal) -> u8 {
+fn refuse(refusal: Refusal) -> u8 {
   io.report(failure_code, "imgtags: {system.unquoted_line(refusal.message)}")
 }
 
@@ -78,26 +82,36 @@ fn top_folder(options: Options) -> Text {
   path.trim_suffix("/") + "/"
 }
 
-fn update_page(file: cli.File, top: Str, site: Site) {
+fn update_page(file: cli.File, top: Str, site: Site, is_dry_run: Bool) {
+  claim if is_dry_run { io.update never called }
+  claim never uses files except [files.read, io.update]
+
+  name = file.text()
   full_path = io.real_path(file.path())
-  path = full_path.strip_prefix(top) else fail Refusal {
-    message: "{file.text()}: it isn't inside the site's folder, which --site names",
+  path = full_path.strip_prefix(top)
+    else fail Refusal { message: "{name}: it isn't inside the site's folder, which --site names" }
+
+  var lines = List<Text>()
+  if is_dry_run {
+    original = io.read(file.path())
+    lines = report.preview(name, original, plan(name, original, path, site))
+  } else {
+    io.update(file.path(), contents => {
+      original = contents else fail io.error(file.path(), :missing)
+      updates = plan(name, original, path, site)
+      lines = [report.summary(name, original, updates)]
+      page.apply(original, updates)
+    })
   }
 
-  var changed = 0, total = 0
-  io.update(file.path(), contents => {
-    original = contents else fail io.error(file.path(), :missing)
+  for line in lines { Console.print(printf.replace_control_chars(line)) }
+}
 
-    // This catches a picture that was named by mistake, and UTF-16, whose tags would be missed.
-    if original.has(0) {
-      fail Refusal { message: "{file.text()}: it isn't HTML in UTF-8 or a similar encoding" }
-    }
+fn plan(name: Str, original: [u8], path: Str, site: Site) -> List<Update> {
+  // This catches a picture that was named by mistake, and UTF-16, whose tags would be missed.
+  if original.has(0) {
+    fail Refusal { message: "{name}: it isn't HTML in UTF-8 or a similar encoding" }
+  }
 
-    updates = page.updates(original, path, site)
-    changed = updates.count(update => update.changes(original))
-    total = updates.size
-    page.apply(original, updates)
-  })
-
-  Console.print("{file.text()}: updated {changed} of {total.with_noun("image tag", "image tags")}")
+  page.updates(original, path, site)
 }

@@ -43,6 +43,18 @@ test "a page is updated in place, and a second run changes nothing" with scenari
   })
 }
 
+test "a dry run prints each tag that would change, and writes nothing" with scenarios {
+  with_site(() => {
+    page = "{updated_home}<p>\n<img\n  src=a-800.jpg>"
+    write_file("index.html", page)
+    expect run_command("{lists} {each("-n", "--dry-run")} index.html").stdout
+      == `index.html:5: <img src=a-800.jpg width="800" height="500" srcset="a-800.jpg 800w" `
+        + `sizes="100vw" loading="eager">`
+        + "\nindex.html: would update 1 of 2 image tags\n"
+    expect read_file("index.html") == page
+  })
+}
+
 test "--site says where the file list's paths start" with scenarios {
   with_site(() => {
     expect run_command(

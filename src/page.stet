@@ -11,7 +11,7 @@ import ./tag
 pub data Site { catalog: Catalog, containers: Containers, screen: Dimensions }
 
 // An image tag, and the file that its `src` names.
-pub data Image { element: Element, source: Source }
+pub data Image { element: Element, line: Int, source: Source }
 
 pub type Source =
   | listed(Version, Address)
@@ -29,7 +29,7 @@ pub fn Update.changes(self, page: [u8]) -> Bool {
 // Returns an update for each image tag, in order. `path` is where the page is in the site.
 pub fn updates(page: [u8], path: Str, site: Site) -> List<Update> {
   events = outline.events(page)
-  images = find_images(events, path, site.catalog)
+  images = find_images(page, events, path, site.catalog)
   dimensions = images.map(image => image.dimensions())
   places = layout.places(events, dimensions, site.containers, site.screen.width)
   choices = loading.choose(places, site.screen.height)
@@ -56,8 +56,9 @@ pub fn apply(page: [u8], changes: [Update]) -> List<u8> {
   output
 }
 
-fn find_images(events: [Event], path: Str, files: Catalog) -> List<Image> {
+fn find_images(page: [u8], events: [Event], path: Str, files: Catalog) -> List<Image> {
   var images = List<Image>(), base = Base.of_page(path), has_base_element = false
+  var line = 1, counted_to = 0
   for event in events {
     :open(element) = event else continue
     if element.tag.name == "base"
@@ -68,7 +69,9 @@ fn find_images(events: [Event], path: Str, files: Catalog) -> List<Image> {
     }
 
     if element.is_image() {
-      images.push(Image { element, source: source_of(element, base, files) })
+      line += page[counted_to..element.start].count(byte => byte == '\n')
+      counted_to = element.start
+      images.push(Image { element, line, source: source_of(element, base, files) })
     }
   }
 
