@@ -38,3 +38,8 @@ pub fn choose(named: Version, versions: [Version], display_width: Pixels) -> Lis
 
   rungs
 }
+
+// Returns the largest version of the same crop, if there's one that's larger than `named`.
+pub fn larger_version(named: Version, versions: [Version]) -> Version? {
+  versions.filter(version => is_scaled_from(version, named)).max_by(version => version.width)
+}

@@ -36,6 +36,7 @@ Options is cli.Cli {
 // Why a list or a page can't be used.
 data Refusal { message: Text }
 
+const mistake_code: u8 = 1
 const failure_code: u8 = 2
 
 fn main() -> u8 {
@@ -46,12 +47,14 @@ fn main() -> u8 {
   // Pages don't depend on each other, so one that fails doesn't stop the rest.
   var exit_code: u8 = 0
   for file in options.pages {
-    update_page(file, top, site, options.dry_run) catch failure {
-      exit_code = refuse(match failure {
+    page_code = update_page(file, top, site, options.dry_run) catch failure {
+      refuse(match failure {
         Refusal(refusal) => refusal
         io.Error(e) => Refusal { message: e.unquoted() }
       })
     }
+
+    exit_code = max(exit_code, page_code)
   }
 
   exit_code
@@ -82,7 +85,8 @@ fn top_folder(options: Options) -> Text {
   path.trim_suffix("/") + "/"
 }
 
-fn update_page(file: cli.File, top: Str, site: Site, is_dry_run: Bool) {
+// Returns the exit code that the page calls for.
+fn update_page(file: cli.File, top: Str, site: Site, is_dry_run: Bool) -> u8 {
   claim if is_dry_run { io.update never called }
   claim never uses files except [files.read, io.update]
 
@@ -91,10 +95,11 @@ fn update_page(file: cli.File, top: Str, site: Site, is_dry_run: Bool) {
   path = full_path.strip_prefix(top)
     else fail Refusal { message: "{name}: it isn't inside the site's folder, which --site names" }
 
-  var lines = List<Text>()
+  var updates = List<Update>(), lines = List<Text>()
   if is_dry_run {
     original = io.read(file.path())
-    lines = report.preview(name, original, plan(name, original, path, site))
+    updates = plan(name, original, path, site)
+    lines = report.preview(name, original, updates)
   } else {
     io.update(file.path(), contents => {
       original = contents else fail io.error(file.path(), :missing)
@@ -104,7 +109,12 @@ fn update_page(file: cli.File, top: Str, site: Site, is_dry_run: Bool) {
     })
   }
 
+  for warning in report.warnings(name, updates, site.catalog) {
+    Log.line("{system.unquoted_line(warning)}")
+  }
+
   for line in lines { Console.print(printf.replace_control_chars(line)) }
+  if report.has_mistake(updates) { mistake_code } else { 0 }
 }
 
 fn plan(name: Str, original: [u8], path: Str, site: Site) -> List<Update> {

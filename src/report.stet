@@ -1,4 +1,6 @@
 // Words what the command says about a page.
+import ./catalog { Catalog }
+import ./ladder
 import ./page { Update }
 
 // Returns each tag that would change, after its page and line, and then the count.
@@ -17,6 +19,43 @@ pub fn preview(name: Str, original: [u8], updates: [Update]) -> List<Text> {
 
 pub fn summary(name: Str, original: [u8], updates: [Update]) -> Text {
   "{name}: updated {tally(original, updates)}"
+}
+
+// Returns what the photographer should know about each tag, after its page and line.
+pub fn warnings(name: Str, updates: [Update], files: Catalog) -> List<Text> {
+  updates.flat_map(update => {
+    warnings_for(update, files).map(warning => "{name}:{update.image.line}: {warning}")
+  })
+}
+
+// A picture on another site can't be listed, so it isn't a mistake.
+pub fn has_mistake(updates: [Update]) -> Bool {
+  updates.any(update => update.image.source is :unlisted(_) | :missing)
+}
+
+fn warnings_for(update: Update, files: Catalog) -> List<Text> {
+  named = match update.image.source {
+    :listed(version, _) => version
+    :unlisted(path) => return ["{path} isn't in the file list, so only its loading is set"]
+    :elsewhere => return ["the picture isn't a file of this site, so only its loading is set"]
+    :missing => return ["the tag has no src, so only its loading is set"]
+  }
+
+  var found = List<Text>()
+  if update.image.element.tag.get("width") is some(width) and width != "{named.width}" {
+    found.push("width {width} becomes {named.width}; if that was a display size, set it in CSS")
+  }
+
+  if not update.place.is_contained {
+    found.push("{named.path} is in no listed container, so it's taken to fill the screen")
+  } else if named.width < update.place.width
+      and ladder.larger_version(named, files.versions_of(named.picture)) is some(larger) {
+    found.push(
+      "{named.path} is narrower than its container; name {larger.path} in src to offer more"
+    )
+  }
+
+  found
 }
 
 fn tally(original: [u8], updates: [Update]) -> Text {
