@@ -49,7 +49,7 @@ test "a dry run prints each tag that would change, and writes nothing" with scen
     write_file("index.html", page)
     expect run_command("{lists} {each("-n", "--dry-run")} index.html").stdout
       == `index.html:5: <img src=a-800.jpg width="800" height="500" srcset="a-800.jpg 800w" `
-        + `sizes="100vw" loading="eager">`
+        + `sizes="(max-width: 800px) 100vw, 800px" loading="eager">`
         + "\nindex.html: would update 1 of 2 image tags\n"
     expect read_file("index.html") == page
   })

@@ -119,7 +119,7 @@ fn settings(
     (:width, "{named.width}"),
     (:height, "{named.height}"),
     (:srcset, srcset(rungs, src)),
-    (:sizes, sizes(place)),
+    (:sizes, sizes(named, place)),
     (:loading, choice.name),
   ]
 }
@@ -128,6 +128,9 @@ fn srcset(rungs: [Version], src: Address) -> Text {
   rungs.reversed().map(rung => "{src.written_for(rung.path)} {rung.width}w").join(", ")
 }
 
-fn sizes(place: Place) -> Text {
-  if place.is_contained { "(max-width: {place.width}px) 100vw, {place.width}px" } else { "100vw" }
+// Under `width: auto`, a browser shows a picture as wide as `sizes` says. So that's never more than
+// the named file's width, or a small picture would be stretched to fill its container.
+fn sizes(named: Version, place: Place) -> Text {
+  width = if place.is_contained { min(place.width, named.width) } else { named.width }
+  "(max-width: {width}px) 100vw, {width}px"
 }
