@@ -81,6 +81,7 @@ table Warning | tag: Str                            | exit_code: u8 | message: S
   no_src      | "<main><img alt=Dawn>"              | 1             | "the tag has no src, so only its loading is set"
   remote      | "<main><img src=//x.example/a.jpg>" | 0             | "the picture isn't a file of this site, so only its loading is set"
   resized     | "<main><img src=a.jpg width=50%>"   | 0             | "width 50% becomes 1600; if that was a display size, set it in CSS"
+  lowered     | "<main><img src=a.jpg height=40>"   | 0             | "height 40 becomes 1000; if that was a display size, set it in CSS"
   loose       | "<img src=a.jpg>"                   | 0             | "a.jpg is in no listed container, so it's taken to fill the screen"
   small       | "<p><img src=a-800.jpg>"            | 0             | "a-800.jpg is narrower than its container; name a.jpg in src to offer more"
 }

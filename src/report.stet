@@ -42,8 +42,10 @@ fn warnings_for(update: Update, files: Catalog) -> List<Text> {
   }
 
   var found = List<Text>()
-  if update.image.element.tag.get("width") is some(width) and width != "{named.width}" {
-    found.push("width {width} becomes {named.width}; if that was a display size, set it in CSS")
+  for (side, pixels) in [("width", named.width), ("height", named.height)] {
+    if update.image.element.tag.get(side) is some(had) and had != "{pixels}" {
+      found.push("{side} {had} becomes {pixels}; if that was a display size, set it in CSS")
+    }
   }
 
   if not update.place.is_contained {
