@@ -62,5 +62,5 @@ fn warnings_for(update: Update, files: Catalog) -> List<Text> {
 
 fn tally(original: [u8], updates: [Update]) -> Text {
   changed = updates.count(update => update.changes(original))
-  "{changed} of {updates.size.with_noun("image tag", "image tags")}"
+  "{changed.with_commas()} of {updates.size.with_noun("image tag", "image tags")}"
 }
