@@ -19,20 +19,85 @@ fn is_step_down(above: Version, below: Version) -> Bool {
   below.width * 100 <= above.width * 85 and i128(below.bytes) * 10 <= i128(above.bytes) * 9
 }
 
+// Whether `smaller`'s proportions are within 1% of `larger`'s, and one of its sides is within a
+// pixel of what scaling would give.
+spec fn has_shape_of(larger: Version, smaller: Version) -> Bool {
+  have = smaller.height * larger.width
+  want = larger.height * smaller.width
+  99 * have <= 100 * want <= 101 * have
+    and (want - larger.width <= have <= want + larger.width
+      or want - larger.height <= have <= want + larger.height)
+}
+
+spec fn is_near_duplicate(kept: Version, other: Version) -> Bool {
+  100 * other.width > 85 * kept.width or 100 * other.bytes > 90 * kept.bytes
+}
+
+// Whether `version` is a rung, or a near duplicate of one that's at least as wide.
+spec fn is_covered(rungs: [Version], version: Version) -> Bool {
+  rungs.any(rung => rung.width >= version.width and is_near_duplicate(rung, version))
+}
+
 // Returns the versions to offer, widest first, for a tag whose `src` is `named` and that's shown
 // `display_width` wide.
 pub fn choose(named: Version, versions: [Version], display_width: Pixels) -> List<Version> {
+  // Each rung is a listed file with its listed numbers, and shows the same picture in the same
+  // crop.
+  claim every rung in result { rung == named or versions.has(rung) }
+  claim every rung in result {
+    rung.picture == named.picture and rung.width <= named.width and has_shape_of(named, rung)
+  }
+
+  // No rung is a near duplicate of the one above.
+  claim every at in 1..result.size { not is_near_duplicate(result[at - 1], result[at]) }
+
+  // The top rung is as sharp as the container can use, and never heavier than the named file.
+  claim result.size > 0
+  claim result[0].width >= min(named.width, 2 * display_width) and result[0].bytes <= named.bytes
+
+  // A smaller version is only left out if it's as wide as the top, or a near duplicate.
+  claim every version in versions {
+    if version.picture == named.picture
+        and version.width < result[0].width
+        and has_shape_of(named, version) {
+      any rung in result {
+        rung.width >= version.width and is_near_duplicate(rung, version)
+      }
+    }
+  }
+
   smaller = versions
     .filter(version => is_scaled_from(named, version))
     .sorted_by(version => (-version.width, version.bytes))
 
   var top = named
   for version in smaller {
+    invariant top.width >= min(named.width, 2 * display_width) and top.bytes <= named.bytes
+
     if version.width >= display_width * max_density and version.bytes <= top.bytes { top = version }
   }
 
+  descend(top, smaller)
+}
+
+// Returns `top`, and then each of `smaller` that's a step down from the last one taken.
+fn descend(top: Version, smaller: [Version]) -> List<Version> {
+  proved require every i in 0..smaller.size {
+    every j in i..smaller.size { smaller[i].width >= smaller[j].width }
+  }
+
+  claim result.size > 0 and result[0] == top
+  claim every rung in result { rung == top or smaller.has(rung) }
+  claim every at in 1..result.size { not is_near_duplicate(result[at - 1], result[at]) }
+  claim every version in smaller { version.width >= top.width or is_covered(result, version) }
+
   var rungs: List<Version> = [top]
-  for version in smaller {
+  for done, version in smaller {
+    invariant rungs.size > 0 and rungs[0] == top
+    invariant rungs[rungs.size - 1] == top
+      or every later in smaller[done..] { later.width <= rungs[rungs.size - 1].width }
+    invariant every seen in smaller[..done] { seen.width >= top.width or is_covered(rungs, seen) }
+
     if is_step_down(rungs[rungs.size - 1], version) { rungs.push(version) }
   }
 
