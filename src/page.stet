@@ -44,9 +44,26 @@ pub fn updates(page: [u8], path: Str, site: Site) -> List<Update> {
   })
 }
 
+// Where the last of `changes` ends in the original page.
+spec fn end_of(changes: [Update]) -> Int { changes.last()?.image.element.end else 0 }
+
+// The new page as far as the last of `changes`: each new tag, after the bytes that were before it.
+spec fn rebuilt(page: [u8], changes: [Update]) -> [u8] {
+  last = changes.last() else return []
+  earlier = changes[..changes.size - 1]
+  rebuilt(page, earlier)
+    + (page.slice(end_of(earlier), last.image.element.start) else [])
+    + last.written
+}
+
 pub fn apply(page: [u8], changes: [Update]) -> List<u8> {
+  // Everything before, between and after the image tags keeps its bytes.
+  claim result == rebuilt(page, changes) + page[end_of(changes)..]
+
   var output = List<u8>(), done = 0
-  for change in changes {
+  for at, change in changes {
+    invariant done == end_of(changes[..at]) and output == rebuilt(page, changes[..at])
+
     output.extend(page[done..change.image.element.start])
     output.extend(change.written)
     done = change.image.element.end
