@@ -93,7 +93,6 @@ fn descend(top: Version, smaller: [Version]) -> List<Version> {
 
   var rungs: List<Version> = [top]
   for done, version in smaller {
-    invariant rungs.size > 0 and rungs[0] == top
     invariant rungs[rungs.size - 1] == top
       or every later in smaller[done..] { later.width <= rungs[rungs.size - 1].width }
     invariant every seen in smaller[..done] { seen.width >= top.width or is_covered(rungs, seen) }

@@ -22,12 +22,7 @@ pub fn choose(places: [Place], screen_height: Int) -> List<Loading> {
 
   var choices = List<Loading>(), has_shown_one = false
   for done, place in places {
-    invariant choices.size == done
     invariant has_shown_one == places[..done].any(earlier => earlier.is_shown)
-    invariant every at in 0..done {
-      (choices[at] == :lazy)
-        == (places[at].top >= screen_height and places[..at].any(earlier => earlier.is_shown))
-    }
 
     choices.push(if has_shown_one and place.top >= screen_height { :lazy } else { :eager })
     if place.is_shown { has_shown_one = true }

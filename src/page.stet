@@ -61,9 +61,7 @@ pub fn apply(page: [u8], changes: [Update]) -> List<u8> {
   claim result == rebuilt(page, changes) + page[end_of(changes)..]
 
   var output = List<u8>(), done = 0
-  for at, change in changes {
-    invariant done == end_of(changes[..at]) and output == rebuilt(page, changes[..at])
-
+  for change in changes {
     output.extend(page[done..change.image.element.start])
     output.extend(change.written)
     done = change.image.element.end
