@@ -51,6 +51,12 @@ test "a label joins files or parts them, whatever their names" {
   expect groups == ["large/1.jpg small/1.jpg", "a.jpg", "a-800.jpg"]
 }
 
+test "an empty row is skipped, and a blank label joins nothing" {
+  label = each("", " ", `""`, `" "`)
+  catalog = parse("path,width,height,bytes,picture\na,4,2,9,{label}\n,,,,\nb,2,1,1,{label}\n")
+  expect catalog.by_picture.size == 2
+}
+
 test "a mistake is reported with its line" {
   expect complaint("{header}a.jpg,1,1,1\n./a.jpg,2,2,2\n") == "line 3: a.jpg is listed twice"
   expect complaint("{header}../a.jpg,1,1,1\n")

@@ -27,6 +27,11 @@ fn read_rows<T: csv.Csv + Owned>(text: Str, optional: [Str]) -> List<(Int, T)> {
 
   options = csv.RecordOptions { allow_missing: optional, trim_cells: true }
   var found = List<(Int, T)>()
-  while reader.next() { found.push((reader.line, reader.decode<T>(options))) }
+  while reader.next() {
+    // A spreadsheet writes an empty row as its separators alone.
+    if reader.row.all(cell => cell.is_blank()) { continue }
+    found.push((reader.line, reader.decode<T>(options)))
+  }
+
   found
 }
