@@ -17,3 +17,29 @@
 5. A ladder has no near duplicates, and leaves out no size that would be useful.
 6. A page is never left half written, and a dry run writes nothing.
 7. Running it again changes nothing.
+
+## Other rules
+- A tag whose file isn't listed, or is on another site, only gets `loading`, and a warning. Its own
+  `width` and `height` say how much room it takes.
+- Only `<img>` tags are changed. A `<picture>`'s `<source>` tags are left as they were written.
+- A picture with no smaller version still gets a `srcset`, of one file.
+- `sizes` is the container's width, or the named file's if that's less or there's no container.
+- A version's address is relative if `src` is, follows the page's `<base>`, and keeps the query or
+  fragment of `src`. Paths are matched with their case.
+- `.jpg` and `.jpeg` are one format. Of two smaller versions with one width, the lighter is offered.
+- If several rows match an element, the most specific wins, and then the last, as in CSS. A row for
+  `body` applies even if the page leaves out that tag.
+- Hidden pictures (`hidden`, an inline `display: none`, `<template>`, `<noscript>`, a closed `<dialog>`
+  or `<details>`) take no room, and nothing is lazy until after the first picture that's shown.
+- Text is estimated at 8 pixels a character and 24 a line. Pictures share a line while they fit.
+- New attributes go after a tag's last one, or straight after `<img` if the tag has a typo such as a
+  stray quote. A value that's already right keeps its spelling.
+- There's a warning when a `width` or `height` is replaced, when a picture is in no listed container,
+  and when `src` is narrower than its container although a larger version is listed.
+- A page may be in UTF-8 or a one-byte encoding such as Latin-1, though a `src` is only matched as
+  UTF-8. A file with a zero byte, such as a picture or UTF-16, is refused.
+- A page that's a link is updated where it really is, which has to be inside the site's folder.
+- A mistake in a list, such as a repeated row, stops the run before any page is changed. A page that
+  fails doesn't stop the others. A page that needs no change isn't rewritten.
+- The lists are UTF-8, and may be separated by commas, semicolons or tabs. Other columns are ignored.
+  Widths and heights are from 1 to 1,000,000.

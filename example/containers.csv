@@ -1,0 +1,3 @@
+container,width,columns
+main,1200,
+.grid,1200,2
