@@ -31,6 +31,8 @@
   `body` applies even if the page leaves out that tag.
 - Hidden pictures (`hidden`, an inline `display: none`, `<template>`, `<noscript>`, a closed `<dialog>`
   or `<details>`) take no room, and nothing is lazy until after the first picture that's shown.
+- For the estimate, a container that's wider than the screen shrinks to it. Its pictures' ladders and
+  `sizes` still follow its listed width.
 - Text is estimated at 8 pixels a character and 24 a line. Pictures share a line while they fit.
 - New attributes go after a tag's last one, or straight after `<img` if the tag has a typo such as a
   stray quote. A value that's already right keeps its spelling.

@@ -13,8 +13,8 @@ const text_line_height = 24
 
 pub data Dimensions { width: Pixels, height: Pixels }
 
-// Where a picture begins. `width` is the room that it has, which is the screen's if it's in no
-// listed container.
+// Where a picture begins. `width` is the room that the container list gives it, or the screen's if
+// it's in no listed container.
 pub data Place { top: Int, width: Pixels, is_contained: Bool, is_shown: Bool }
 
 // Returns the place of each `img` among `events`. `dimensions` has an item for each of them too.
@@ -44,8 +44,10 @@ pub fn places(
 }
 
 // The screen, a listed container, or a cell of a grid. Its contents fill lines from the top down.
+// `width` is less than the container's if the screen is too narrow for that.
 type Area {
   container: Container,
+  width: Pixels,
   is_contained: Bool,
   line_top: Int,
   line_height: Int = 0,
@@ -54,6 +56,8 @@ type Area {
 }
 
 fn Area.bottom(self) -> Int { @line_top + @line_height }
+
+fn Area.column_width(self) -> Pixels { @width.ceil_div(@container.columns) }
 
 fn Area.end_line(edit self) {
   @line_top = @bottom()
@@ -76,33 +80,45 @@ fn Area.end_cell(edit self, bottom: Int) {
 
 // Puts a picture beside what's on the line if it fits there, and returns its top.
 fn Area.add_inline(edit self, width: Int, height: Int) -> Int {
-  if @line_width > 0 and @line_width + width > @container.width { @end_line() }
+  if @line_width > 0 and @line_width + width > @width { @end_line() }
   @line_width += width
   @line_height = max(@line_height, height)
   @line_top
 }
 
 fn Area.add_text(edit self, characters: Size) {
-  width = min(@line_width, @container.width) + characters * character_width
-  wraps = (width - 1) / @container.width
+  width = min(@line_width, @width) + characters * character_width
+  wraps = (width - 1) / @width
   @line_height = max(@line_height, text_line_height)
   if wraps > 0 {
     @line_top = @bottom() + (wraps - 1) * text_line_height
     @line_height = text_line_height
   }
 
-  @line_width = width - wraps * @container.width
+  @line_width = width - wraps * @width
 }
 
 // What has to be done when an element closes.
 type Role = hidden | area | block | in_line
 
-type Layout { area: Area, outer_areas: List<Area> = [], roles: List<Role> = [] }
+type Layout {
+  screen_width: Pixels,
+  area: Area,
+  outer_areas: List<Area> = [],
+  roles: List<Role> = [],
+}
 
 // `body` is the container list's row for it, which applies even if the page leaves out that tag.
 fn Layout.new(screen_width: Pixels, body: Container?) -> Layout {
   container = Container { width: body?.width else screen_width }
-  Layout { area: Area { container, is_contained: body is not none, line_top: 0 } }
+  width = min(container.width, screen_width)
+  area = Area { container, width, is_contained: body is not none, line_top: 0 }
+  Layout { screen_width, area }
+}
+
+// Returns how wide an element in the current area can be on this screen.
+fn Layout.room_for(self, listed: Container?) -> Pixels {
+  min(listed?.width else @area.column_width(), @screen_width)
 }
 
 // `listed` is the element's row in the container list.
@@ -113,6 +129,7 @@ fn Layout.open(edit self, element: html.Tag, listed: Container?) {
     :area => {
       inner = Area {
         container: listed else Container { width: @area.container.column_width() },
+        width: @room_for(listed),
         is_contained: true,
         line_top: @area.start_cell(),
       }
@@ -146,7 +163,7 @@ fn Layout.add_picture(edit self, dimensions: Dimensions?, listed: Container?) ->
   width = listed?.width else @area.container.column_width()
   var top = @area.line_top
   if not @is_hidden() and dimensions is some(natural) {
-    shown_width = min(natural.width, width)
+    shown_width = min(natural.width, @room_for(listed))
     top = @area.add_inline(shown_width, natural.height * shown_width / natural.width)
   }
 

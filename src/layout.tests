@@ -5,10 +5,10 @@ const listed = """
   .small,150,
   """
 
-// Every picture is 1200 by 800, on a screen that's 1500 wide.
-fn placed(page: Str, rows: Str = listed) -> List<Place> {
+// Every picture is 1200 by 800, and the screen is 1500 wide unless a test says otherwise.
+fn placed(page: Str, rows: Str = listed, screen_width: Pixels = 1500) -> List<Place> {
   dimensions = List<Dimensions?>.filled(page.count("<img"), Dimensions { width: 1200, height: 800 })
-  places(outline.events(page), dimensions, containers.parse(rows), 1500)
+  places(outline.events(page), dimensions, containers.parse(rows), screen_width)
 }
 
 fn tops(page: Str) -> List<Int> { placed(page).map(place => place.top) }
@@ -24,6 +24,19 @@ test "a picture has the width of the nearest listed container" {
     == [600, 150, 150, 1500]
   expect placed("<main><img></main><img>").map(place => place.is_contained) == [true, false]
   expect placed("<img>", "container,width\nbody,700")[0].width == 700
+}
+
+test "a container shrinks to a narrower screen, but its pictures keep its listed width" {
+  (page, top, width) = each(
+    ("<main><img><img>", 80, 600),
+    ("<img class=small><img class=small>", 80, 150),
+    ("<div class=grid><img><img><img><img>", 26, 300),
+    ("<main><p>{"word ".repeat(6)}</p><img>", 48, 600),
+    ("<img><img>", 80, 700),
+  )
+
+  expect placed(page, "{listed}\nbody,700,", 120).last()
+    == Place { top, width, is_contained: true, is_shown: true }
 }
 
 test "pictures share a line until it's full or a block ends it" {

@@ -76,6 +76,36 @@ test "--screen-height moves the end of the first screen" with scenarios {
   })
 }
 
+test "--screen-width is the room that a picture in no container has" with scenarios {
+  (option, srcset, late_count) = each(
+    ("", "a-800.jpg 800w, a.jpg 1600w", 1),
+    ("--screen-width 1439", "a-800.jpg 800w, a.jpg 1600w", 0),
+    ("--screen-width 401", "a-800.jpg 800w, a.jpg 1600w", 0),
+    ("--screen-width 400", "a-800.jpg 800w", 0),
+  )
+
+  with_site(() => {
+    write_file("index.html", "<img src=a.jpg><img src=a.jpg>")
+    expect run_command("{lists} {option} index.html").exit_code == 0
+    page = read_file("index.html") else ""
+    expect page.count("srcset=\"{srcset}\"") == 2
+    expect page.count("lazy") == late_count
+  })
+}
+
+test "on a screen narrower than the container, all that fits is still eager" with scenarios {
+  with_site(() => {
+    // Each picture is 250 pixels tall on this screen, so three begin on it.
+    write_file("index.html", "<main>{"<img src=a.jpg>".repeat(4)}")
+    expect run_command("{lists} --screen-width 400 --screen-height 750 index.html").exit_code == 0
+    page = read_file("index.html") else ""
+    expect (page.count("eager"), page.count("lazy")) == (3, 1)
+
+    // Other visitors have wider screens, so the ladder still suits the container.
+    expect page.count(`a.jpg 1600w" sizes="(max-width: 800px) 100vw, 800px"`) == 4
+  })
+}
+
 table Warning | tag: Str                            | exit_code: u8 | message: Str {
   unlisted    | "<main><img src=b%20c.jpg>"         | 1             | "b c.jpg isn't in the file list, so only its loading is set"
   no_src      | "<main><img alt=Dawn>"              | 1             | "the tag has no src, so only its loading is set"
