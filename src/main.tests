@@ -1,6 +1,8 @@
 // These tests run the real main on a simulated machine.
+import file_details
 import server/scenarios {
-  CommandResult, check_all_or_nothing, check_concurrent, read_file, run_command, write_file,
+  CommandResult, check_all_or_nothing, check_concurrent, main_host, read_file, run_command,
+  write_file,
 }
 
 const lists = "--files files.csv --containers containers.csv"
@@ -64,6 +66,42 @@ test "--site says where the file list's paths start" with scenarios {
     expect (read_file("www/trips/oslo.html") else "").contains("../a-800.jpg 800w, ../a.jpg 1600w")
     expect run_command("{lists} --site www index.html")
       == refused("index.html: it isn't inside the site's folder, which --site names")
+  })
+}
+
+fn link(at: Path, target: Path) {
+  main_host().run_function(() => {
+    file_details.make_symlink(target, at) catch e { panic("the link can be made: {e}") }
+  })
+}
+
+test "a page that's a link is updated where it really is" with scenarios {
+  with_site(() => {
+    link("www/latest.html", "trips/oslo.html")
+    link("outer.html", "www/trips/oslo.html")
+    link("www/journeys", "trips")
+    link("site", "www")
+    page = each("www/latest.html", "outer.html", "www/journeys/oslo.html", "site/latest.html")
+    expect run_command("{lists} --site {each("www", "site")} {page}")
+      == CommandResult { stdout: "{page}: updated 2 of 2 image tags\n" }
+
+    // Its addresses start from the folder that it's really in.
+    updated = read_file("www/trips/oslo.html") else ""
+    expect updated.contains("../a-800.jpg 800w, ../a.jpg 1600w")
+  })
+}
+
+test "a link to a page outside the site's folder is refused" with scenarios {
+  with_site(() => {
+    write_file("www2/index.html", home)
+    link("www/up.html", "../index.html")
+    link("www/next.html", "../www2/index.html")
+    link("www/other", "../www2")
+    page = each("www/up.html", "www/next.html", "www/other/index.html", "www2/index.html")
+    expect run_command("{lists} --site www {each("", "--dry-run")} {page}")
+      == refused("{page}: it isn't inside the site's folder, which --site names")
+    expect read_file("index.html") == home
+    expect read_file("www2/index.html") == home
   })
 }
 

@@ -37,6 +37,31 @@ cmp expected www/trips/oslo.html
 ls -l www/trips/oslo.html > listing
 expect_text listing -rw-r-----
 
+# A page that needs no change is the same file afterwards.
+ln www/trips/oslo.html hard_link
+expect_exit 0 "$PROGRAM" $lists www/trips/oslo.html
+[ www/trips/oslo.html -ef hard_link ]
+
+# A link stays a link, and the page that it leads to is updated.
+printf '<main>\r\n<img src=../img/a.jpg alt="caf\351">\r\n' > original
+cp original www/trips/bergen.html
+ln -s trips/bergen.html www/latest.html
+expect_exit 0 "$PROGRAM" $lists www/latest.html
+[ -L www/latest.html ]
+cmp expected www/trips/bergen.html
+
+cp original outside.html
+ln -s ../outside.html www/outside.html
+expect_exit 2 "$PROGRAM" $lists www/outside.html
+expect_text err "it isn't inside the site's folder"
+[ -L www/outside.html ]
+cmp original outside.html
+
+ln -s missing.html www/broken.html
+expect_exit 2 "$PROGRAM" $lists www/broken.html
+expect_text err 'no such file or folder'
+[ ! -e www/missing.html ]
+
 expect_exit 2 "$PROGRAM" $lists www/missing.html
 expect_text err 'no such file or folder'
 
