@@ -35,7 +35,8 @@
   `sizes` still follow its listed width.
 - Text is estimated at 8 pixels a character and 24 a line. Pictures share a line while they fit.
 - New attributes go after a tag's last one, or straight after `<img` if the tag has a typo such as a
-  stray quote. A value that's already right keeps its spelling.
+  stray quote. In such a tag, a bare word like `height` is kept as text. A value that's already right
+  keeps its spelling.
 - There's a warning when a `width` or `height` is replaced, when a picture is in no listed container,
   and when `src` is narrower than its container although a larger version is listed.
 - A page may be in UTF-8 or a one-byte encoding such as Latin-1, though a `src` is only matched as

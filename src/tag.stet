@@ -38,7 +38,12 @@ fn slot_for(tag: [u8], attribute: Attribute) -> Slot {
 
   var found = List<scan.Attribute>()
   shape = scan.tag(tag, 1, edit found) else panic("the caller passes a whole tag")
-  if found.first_where(each => is_named(tag, each.name_start, attribute)) is some(had) {
+  has_typo = not found.all(each => is_well_formed(tag, each))
+
+  // After a stray quote, a bare word is likely to be her text, as in alt='Ann's height chart'. That
+  // stays, and a browser reads the new attribute because it comes first.
+  if found.first_where(each => is_named(tag, each.name_start, attribute)) is some(had)
+      and not (has_typo and end_of(tag, had.name_start) == had.name_end) {
     return Slot {
       start: had.name_start,
       end: end_of(tag, had.name_start),
@@ -48,7 +53,7 @@ fn slot_for(tag: [u8], attribute: Attribute) -> Slot {
 
   // After a typo such as a stray quote, the end of the last attribute may be in the middle of her
   // text. The place after the tag's name is always safe.
-  if found.last() is some(last) and found.all(each => is_well_formed(tag, each)) {
+  if found.last() is some(last) and not has_typo {
     at = end_of(tag, last.name_start)
     return Slot { start: at, end: at, separator: separator_before(tag, last) }
   }

@@ -34,6 +34,12 @@ test "text with a typo in it isn't split" {
   expect with_width("<img src=a <figcaption>") == `<img width="8" src=a <figcaption>`
 }
 
+test "a word in text with a stray quote isn't taken for the attribute" {
+  text = each(`alt='Ann's width chart'`, `alt="the "full Width view""`)
+  expect with_width("<img {text}>") == "<img width=\"8\" {text}>"
+  expect with_width("<img width=3 {text}>") == "<img width=\"8\" {text}>"
+}
+
 table Fragment | text: Str {
   space        | " "
   line         | "\n"
