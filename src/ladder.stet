@@ -33,6 +33,11 @@ spec fn is_near_duplicate(kept: Version, other: Version) -> Bool {
   100 * other.width > 85 * kept.width or 100 * other.bytes > 90 * kept.bytes
 }
 
+// Whether a tag whose `src` is `named` could offer `version` as a smaller size.
+spec fn is_smaller_size(named: Version, version: Version) -> Bool {
+  version.picture == named.picture and version.width < named.width and has_shape_of(named, version)
+}
+
 // Whether `version` is a rung, or a near duplicate of one that's at least as wide.
 spec fn is_covered(rungs: [Version], version: Version) -> Bool {
   rungs.any(rung => rung.width >= version.width and is_near_duplicate(rung, version))
@@ -48,12 +53,32 @@ pub fn choose(named: Version, versions: [Version], display_width: Pixels) -> Lis
     rung.picture == named.picture and rung.width <= named.width and has_shape_of(named, rung)
   }
 
-  // No rung is a near duplicate of the one above.
-  claim every at in 1..result.size { not is_near_duplicate(result[at - 1], result[at]) }
+  // No rung is a near duplicate of any above it.
+  claim every at in 1..result.size {
+    every above in 0..at { not is_near_duplicate(result[above], result[at]) }
+  }
 
   // The top rung is as sharp as the container can use, and never heavier than the named file.
   claim result.size > 0
   claim result[0].width >= min(named.width, 2 * display_width) and result[0].bytes <= named.bytes
+
+  // It's the lightest that's twice as wide as the container, and the narrower if two weigh the
+  // same.
+  claim result[0] == named or is_smaller_size(named, result[0])
+  claim every version in versions {
+    if is_smaller_size(named, version) and version.width >= 2 * display_width {
+      (result[0].bytes, result[0].width) <= (version.bytes, version.width)
+    }
+  }
+
+  // Of two smaller versions with one width, the heavier is never offered.
+  claim every rung in result {
+    every version in versions {
+      if is_smaller_size(named, version) and version.width == rung.width {
+        rung.bytes <= version.bytes
+      }
+    }
+  }
 
   // A smaller version is only left out if it's as wide as the top, or a near duplicate.
   claim every version in versions {
@@ -71,8 +96,12 @@ pub fn choose(named: Version, versions: [Version], display_width: Pixels) -> Lis
     .sorted_by(version => (-version.width, version.bytes))
 
   var top = named
-  for version in smaller {
+  for done, version in smaller {
     invariant top.width >= min(named.width, 2 * display_width) and top.bytes <= named.bytes
+    invariant top == named or (smaller[..done].has(top) and top.width >= 2 * display_width)
+    invariant every seen in smaller[..done] {
+      seen.width < 2 * display_width or (top.bytes, top.width) <= (seen.bytes, seen.width)
+    }
 
     if version.width >= display_width * max_density and version.bytes <= top.bytes { top = version }
   }
@@ -83,12 +112,22 @@ pub fn choose(named: Version, versions: [Version], display_width: Pixels) -> Lis
 // Returns `top`, and then each of `smaller` that's a step down from the last one taken.
 fn descend(top: Version, smaller: [Version]) -> List<Version> {
   proved require every i in 0..smaller.size {
-    every j in i..smaller.size { smaller[i].width >= smaller[j].width }
+    every j in i..smaller.size {
+      smaller[i].width > smaller[j].width
+        or (smaller[i].width == smaller[j].width and smaller[i].bytes <= smaller[j].bytes)
+    }
   }
 
   claim result.size > 0 and result[0] == top
   claim every rung in result { rung == top or smaller.has(rung) }
-  claim every at in 1..result.size { not is_near_duplicate(result[at - 1], result[at]) }
+  claim every at in 1..result.size {
+    every above in 0..at { not is_near_duplicate(result[above], result[at]) }
+  }
+
+  claim every rung in result[1..] {
+    every version in smaller { version.width != rung.width or rung.bytes <= version.bytes }
+  }
+
   claim every version in smaller { version.width >= top.width or is_covered(result, version) }
 
   var rungs: List<Version> = [top]
@@ -96,6 +135,7 @@ fn descend(top: Version, smaller: [Version]) -> List<Version> {
     invariant rungs[rungs.size - 1] == top
       or every later in smaller[done..] { later.width <= rungs[rungs.size - 1].width }
     invariant every seen in smaller[..done] { seen.width >= top.width or is_covered(rungs, seen) }
+    invariant every seen in smaller[..done] { is_near_duplicate(rungs[rungs.size - 1], seen) }
 
     if is_step_down(rungs[rungs.size - 1], version) { rungs.push(version) }
   }
