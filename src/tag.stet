@@ -1,5 +1,8 @@
-// Sets an attribute in a start tag as it was written, and leaves the tag's other bytes alone.
+// Sets an attribute in an image tag as it was written, and leaves the tag's other bytes alone.
+part proofs/tag
+
 import html/scan
+import ./reading { tag_name_end }
 
 // The only attributes that the program writes.
 pub type Attribute = width | height | srcset | sizes | loading
@@ -7,94 +10,204 @@ pub type Attribute = width | height | srcset | sizes | loading
 // A value goes between double quotes as it is, so whoever makes one has to escape it.
 pub type Value = Text where not it.has('"')
 
+// What a browser reads for this attribute.
+pub spec fn value_in(tag: [u8], attribute: Attribute) -> [u8]? {
+  reading.value(tag, attribute.name)
+}
+
+// The attributes that the program has no business with, in order and as they're written.
+pub spec fn unrelated(tag: [u8]) -> [reading.Attribute] {
+  reading.attributes(tag).filter(each => is_unrelated(each.name))
+}
+
+spec fn is_unrelated(name: [u8]) -> Bool {
+  name != "width"
+    and name != "height"
+    and name != "srcset"
+    and name != "sizes"
+    and name != "loading"
+}
+
 // Where an attribute goes: in place of the bytes `start..end`, which may be none, and after
-// `separator`. `value` is what it had, if it was there.
-data Slot { start: Size, end: Size, separator: [u8] = [], value: [u8]? = none }
+// `separator` and `position` other attributes. `value` is what it had, if it was there.
+data Slot { position: Size, start: Size, end: Size, separator: [u8] = [], value: [u8]? = none }
 
-// Whether `start..end` holds nothing but one attribute of this name.
-spec fn holds_only(tag: [u8], start: Size, end: Size, attribute: Attribute) -> Bool {
-  if start >= tag.size { return false }
-  (found, next) = scan.attribute(tag, start)
-  end <= next and tag[start..found.name_end].equals_no_case_ascii(attribute.name)
-}
-
-// Returns `tag` with `attribute` set to `value`. `tag` is one whole start tag, from < to >.
+// Returns `tag` with `attribute` set to `value`. It panics unless `tag` is one whole image tag.
 pub fn with_attribute(tag: [u8], attribute: Attribute, value: Value) -> List<u8> {
-  // Every byte outside the attribute's slot is kept.
-  spec kept = slot_for(tag, attribute)
-  claim result.size >= kept.start + tag.size - kept.end
-  claim result[..kept.start] == tag[..kept.start]
-  claim result[result.size - (tag.size - kept.end)..] == tag[kept.end..]
+  claim reading.is_image_tag(tag) and reading.is_image_tag(result)
 
-  slot = slot_for(tag, attribute)
+  // A browser reads the new value, and every other attribute as it did before.
+  claim value_in(result, attribute) == value.bytes
+  claim every other: Attribute {
+    other == attribute or value_in(result, other) == value_in(tag, other)
+  }
+
+  claim unrelated(result) == unrelated(tag)
+
+  // The slot gets the attribute and nothing else, and every byte outside it is kept.
+  spec kept = slot_for(tag, attribute_starts(tag), attribute)
+  spec text = attribute.name.bytes + "=\"" + value.bytes + "\""
+  claim result == tag or result == tag[..kept.start] + kept.separator + text + tag[kept.end..]
+
+  // A value that's already right keeps its spelling.
+  claim if not value.is_empty() and value_in(tag, attribute) == value.bytes { result == tag }
+
+  starts = attribute_starts(tag)
+  slot = slot_for(tag, starts, attribute)
+  proof slot_is_read(tag, starts, attribute, slot)
   if slot.value == value.bytes { return copy tag }
-  concat([tag[..slot.start], slot.separator, "{attribute.name}=\"{value}\"", tag[slot.end..]])
+  changed =
+    concat([tag[..slot.start], slot.separator, "{attribute.name}=\"{value}\"", tag[slot.end..]])
+  proof slot_is_filled(tag, starts, attribute, slot, value, changed)
+  changed
 }
 
-fn slot_for(tag: [u8], attribute: Attribute) -> Slot {
-  // A slot is empty, or holds the same attribute's old text.
-  claim result.start <= result.end <= tag.size
-  claim result.start == result.end or holds_only(tag, result.start, result.end, attribute)
+// Whether `slot` is just the text of the first attribute of this name.
+spec fn replaces(tag: [u8], starts: [Size], attribute: Attribute, slot: Slot) -> Bool {
+  slot.position < starts.size
+    and slot.start == starts[slot.position]
+    and slot.start < tag.size
+    and slot.end == reading.span_at(tag, slot.start).end
+    and slot.separator.is_empty()
+    and reading.attribute_at(tag, slot.start).name == attribute.name.bytes
+    and slot.value == reading.attribute_at(tag, slot.start).value
+}
 
-  var found = List<scan.Attribute>()
-  shape = scan.tag(tag, 1, edit found) else panic("the caller passes a whole tag")
-  has_typo = not found.all(each => is_well_formed(tag, each))
+// Whether `slot` is empty, and is straight after `<img` or the tag's last attribute.
+spec fn inserts(tag: [u8], starts: [Size], slot: Slot) -> Bool {
+  (slot.position == 0 or slot.position == starts.size)
+    and slot.start == slot.end
+    and slot.value is none
+    and not slot.separator.is_empty()
+    and reading.has_room(tag, starts[..slot.position], slot.start, slot.separator)
+}
+
+spec fn is_slot(tag: [u8], starts: [Size], attribute: Attribute, slot: Slot) -> Bool {
+  (replaces(tag, starts, attribute, slot) or inserts(tag, starts, slot))
+    and every start in starts[..slot.position] {
+      start < tag.size and reading.attribute_at(tag, start).name != attribute.name.bytes
+    }
+}
+
+fn slot_for(tag: [u8], starts: [Size], attribute: Attribute) -> Slot {
+  proved require are_all_starts(tag, starts)
+  claim is_slot(tag, starts, attribute, result)
+
+  // A value that's there is never left behind a new one.
+  claim if result.value is none { (value_in(tag, attribute) else []).is_empty() }
+
+  has_typo = not starts.all(start => is_well_formed(tag, start))
 
   // After a stray quote, a bare word is likely to be her text, as in alt='Ann's height chart'. That
   // stays, and a browser reads the new attribute because it comes first.
-  if found.first_where(each => is_named(tag, each.name_start, attribute)) is some(had)
-      and not (has_typo and end_of(tag, had.name_start) == had.name_end) {
-    return Slot {
-      start: had.name_start,
-      end: end_of(tag, had.name_start),
-      value: value_of(tag, had),
+  found = starts.find_where(start => is_named(tag, start, attribute))
+  proof first_is_read(tag, starts, attribute, found else starts.size)
+  if found is some(position) {
+    start = starts[position]
+    had = parts_at(tag, start)
+    if not has_typo or had.end > had.name_end {
+      return Slot { position, start, end: had.end, value: tag[had.value_start..had.value_end] }
     }
   }
 
   // After a typo such as a stray quote, the end of the last attribute may be in the middle of her
   // text. The place after the tag's name is always safe.
-  if found.last() is some(last) and not has_typo {
-    at = end_of(tag, last.name_start)
-    return Slot { start: at, end: at, separator: separator_before(tag, last) }
+  if starts.last() is some(last) and not has_typo {
+    at = parts_at(tag, last).end
+    return Slot {
+      position: starts.size,
+      start: at,
+      end: at,
+      separator: separator_before(tag, last),
+    }
   }
 
-  Slot { start: shape.name_end, end: shape.name_end, separator: " " }
+  Slot { position: 0, start: tag_name_end, end: tag_name_end, separator: " " }
+}
+
+const separators = ascii_set(" \t\n\r\u{c}/")
+
+// Returns where each attribute begins. Unlike `scan.tag`, this includes the repeated ones.
+fn attribute_starts(tag: [u8]) -> List<Size> {
+  claim are_all_starts(tag, result)
+
+  if tag.size <= tag_name_end
+      or not tag[..tag_name_end].equals_no_case_ascii("<img")
+      or not (separators.has(tag[tag_name_end]) or tag[tag_name_end] == '>') {
+    panic("the caller passes an image tag")
+  }
+
+  var starts = List<Size>(), at = tag.skip(tag_name_end, separators)
+  while at < tag.size and tag[at] != '>' {
+    invariant reading.are_starts(tag, starts)
+    invariant at == reading.run_end(tag, reading.stop(tag, starts), :separators)
+
+    proof reading.one_more_start(tag, starts, at)
+    starts.push(at)
+    at = tag.skip(parts_at(tag, at).end, separators)
+  }
+
+  if at != tag.size - 1 { panic("the caller passes one whole tag") }
+  proof reading.split(tag, starts)
+  proof unfold reading.read_from(tag, reading.stop(tag, starts))
+  starts
+}
+
+// `end` is past any closing quote, and before the space that follows.
+data Parts { name_end: Size, value_start: Size, value_end: Size, end: Size }
+
+fn parts_at(tag: [u8], start: Size) -> Parts {
+  require start < tag.size and not is_html_space(tag[start])
+  spec span = reading.span_at(tag, start)
+  claim result.name_end == span.name_end and result.end == span.end
+  claim result.value_start == span.value_start and result.value_end == span.value_end
+
+  proof unfold reading.span_at(tag, start)
+  (found, next) = scan.attribute(tag, start)
+  name_end = found.name_end
+
+  // Where there's no value, the scanner passes over the space that follows too.
+  end = if found.value_start == found.value_end { start_of_space(tag, next) } else { next }
+  Parts {
+    name_end,
+    value_start: min(found.value_start, end),
+    value_end: min(found.value_end, end),
+    end,
+  }
 }
 
 fn is_named(tag: [u8], start: Size, attribute: Attribute) -> Bool {
-  (found, _) = scan.attribute(tag, start)
-  tag[start..found.name_end].equals_no_case_ascii(attribute.name)
-}
+  claim result == (reading.attribute_at(tag, start).name == attribute.name.bytes)
 
-fn name_of(tag: [u8], attribute: scan.Attribute) -> [u8] {
-  tag[attribute.name_start..attribute.name_end]
-}
-
-fn value_of(tag: [u8], attribute: scan.Attribute) -> [u8] {
-  tag[attribute.value_start..attribute.value_end]
-}
-
-// This is past any closing quote, and before the space that follows.
-fn end_of(tag: [u8], start: Size) -> Size {
-  (attribute, next) = scan.attribute(tag, start)
-  var end = next
-  while end > attribute.name_end and is_html_space(tag[end - 1]) { end -= 1 }
-  end
+  tag[start..parts_at(tag, start).name_end].equals_no_case_ascii(attribute.name)
 }
 
 fn is_html_space(byte: u8) -> Bool { byte is ' ' | '\t' | '\n' | '\r' | 0x0c }
 
-fn is_well_formed(tag: [u8], attribute: scan.Attribute) -> Bool {
+fn is_well_formed(tag: [u8], start: Size) -> Bool {
+  claim if result { not reading.awaits_value(tag, start) }
+
   // Whatever was put after a bare `alt=` would become its value.
-  awaits_value =
-    value_of(tag, attribute).is_empty() and tag[end_of(tag, attribute.name_start) - 1] == '='
-  not awaits_value and not name_of(tag, attribute).any(byte => byte is '"' | '\'' | '<' | '=')
+  parts = parts_at(tag, start)
+  awaits_value = parts.name_end < parts.value_start and parts.value_start == parts.end
+  not awaits_value and not tag[start..parts.name_end].any(byte => byte is '"' | '\'' | '<' | '=')
 }
 
 // If the attribute begins a line, the next one gets a line of its own with the same indent.
-fn separator_before(tag: [u8], attribute: scan.Attribute) -> [u8] {
-  var start = attribute.name_start
-  while start > 0 and is_html_space(tag[start - 1]) { start -= 1 }
-  space = tag[start..attribute.name_start]
+fn separator_before(tag: [u8], name_start: Size) -> [u8] {
+  claim not result.is_empty() and every byte in result { reading.is_space(byte) }
+
+  space = tag[start_of_space(tag, name_start)..name_start]
   if space.has('\n') { space } else { " ".bytes }
+}
+
+// Returns where the spaces that end at `end` begin.
+fn start_of_space(tag: [u8], end: Size) -> Size {
+  require end <= tag.size
+  claim result <= end and (result == 0 or not reading.is_space(tag[result - 1]))
+  claim every at in result..end { reading.is_space(tag[at]) }
+
+  var start = end
+  while start > 0 and is_html_space(tag[start - 1]) { start -= 1 }
+  start
 }

@@ -5,6 +5,7 @@ fn with_width(tag: Str) -> Text { with_attribute(tag, :width, "8").utf8_lossy() 
 test "a new attribute goes after the last one" {
   expect with_width("<img>") == `<img width="8">`
   expect with_width(`<IMG  alt='a > b &amp; c'  />`) == `<IMG  alt='a > b &amp; c' width="8"  />`
+  expect with_width("<img a=1 b a=2>") == `<img a=1 b a=2 width="8">`
   expect with_width("<img src=a.jpg ismap >") == `<img src=a.jpg ismap width="8" >`
   expect with_width(`<img data-width=3 alt="width=4">`)
     == `<img data-width=3 alt="width=4" width="8">`

@@ -1,0 +1,108 @@
+// Shows how a browser reads a tag's slot, before and after it's filled.
+part of tag
+
+// Whether this is a whole image tag whose attributes begin at `starts`.
+spec fn are_all_starts(tag: [u8], starts: [Size]) -> Bool {
+  reading.is_image_tag(tag)
+    and reading.are_starts(tag, starts)
+    and reading.attributes(tag) == reading.attributes_at(tag, starts)
+    and reading.stop(tag, starts) < tag.size
+}
+
+proof fn first_is_read(tag: [u8], starts: [Size], attribute: Attribute, position: Int) {
+  require are_all_starts(tag, starts), 0 <= position <= starts.size
+
+  spec list = reading.attributes(tag)
+
+  require every each in list[..position] { each.name != attribute.name.bytes }
+  require position == starts.size or list[position].name == attribute.name.bytes
+
+  claim value_in(tag, attribute) == list.get(position)?.value
+
+  prove list == list[..position] + list[position..]
+  reading.first_value_of_joined(list[..position], list[position..], attribute.name)
+}
+
+proof fn slot_is_read(tag: [u8], starts: [Size], attribute: Attribute, slot: Slot) {
+  require are_all_starts(tag, starts), is_slot(tag, starts, attribute, slot)
+  claim if slot.value is some(had) { value_in(tag, attribute) == had }
+
+  if slot.value is not none { first_is_read(tag, starts, attribute, slot.position) }
+}
+
+proof fn slot_is_filled(
+  tag: [u8],
+  starts: [Size],
+  attribute: Attribute,
+  slot: Slot,
+  value: [u8],
+  changed: [u8],
+) {
+  spec name = attribute.name.bytes
+  spec text = name + "=\"" + value + "\""
+
+  require are_all_starts(tag, starts), is_slot(tag, starts, attribute, slot), not value.has('"')
+  require changed == tag[..slot.start] + slot.separator + text + tag[slot.end..]
+
+  claim reading.is_image_tag(changed)
+  claim value_in(changed, attribute) == value
+  claim every other: Attribute {
+    other == attribute or value_in(changed, other) == value_in(tag, other)
+  }
+
+  claim unrelated(changed) == unrelated(tag)
+
+  earlier = starts[..slot.position]
+  reading.fewer_starts(tag, starts, slot.position)
+  prove reading.is_plain_name(name) and not is_unrelated(name) by { cases attribute }
+  before = reading.attributes_at(tag, earlier)
+  after = reading.read_from(tag, slot.end)
+  added = [reading.Attribute { name, value, text }]
+  removed = if slot.value is none { [] } else { [reading.attribute_at(tag, slot.start)] }
+  reading.split(tag, earlier)
+  if slot.value is not none {
+    unfold reading.read_from(tag, reading.stop(tag, earlier))
+    prove tag[slot.start].lower_ascii() == name[0]
+  }
+
+  prove reading.attributes(tag) == before + removed + after.attributes and after.rest == ">"
+  reading.splice(tag, earlier, slot.start, slot.end, slot.separator, name, value, changed)
+  prove changed[..tag_name_end] == tag[..tag_name_end]
+  prove every each in before { each.name != name }
+  swap_keeps_unrelated(before, added, after.attributes)
+  swap_keeps_unrelated(before, removed, after.attributes)
+  swap_is_read(before, added, after.attributes, name)
+  prove every other: Attribute {
+    other == attribute or value_in(changed, other) == value_in(tag, other)
+  } by {
+    prove other == attribute or other.name.bytes != name by { cases other }
+    swap_is_read(before, added, after.attributes, other.name)
+    swap_is_read(before, removed, after.attributes, other.name)
+  }
+}
+
+proof fn swap_is_read(
+  before: [reading.Attribute],
+  middle: [reading.Attribute],
+  after: [reading.Attribute],
+  name: [u8],
+) {
+  claim reading.first_value(before + middle + after, name)
+    == (reading.first_value(before, name)
+      else reading.first_value(middle, name)
+      else reading.first_value(after, name))
+  claim if every each in before { each.name != name } { reading.first_value(before, name) is none }
+
+  reading.first_value_of_joined(before, middle, name)
+  reading.first_value_of_joined(before + middle, after, name)
+}
+
+proof fn swap_keeps_unrelated(
+  before: [reading.Attribute],
+  middle: [reading.Attribute],
+  after: [reading.Attribute],
+) {
+  require middle.size <= 1, every each in middle { not is_unrelated(each.name) }
+  claim (before + middle + after).filter(each => is_unrelated(each.name))
+    == (before + after).filter(each => is_unrelated(each.name))
+}
