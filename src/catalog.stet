@@ -21,17 +21,70 @@ pub type Catalog {
   by_path: Map<Text, Version> = Map(),
   by_picture: Map<Picture, List<Version>> = Map(),
 }
+  // The two indexes hold the same files, each under its own path and its own picture.
+  claim every path, version in @by_path {
+    version.path == path
+      and @by_picture.get(version.picture) is some(versions)
+      and versions.has(version)
+  }
+  claim every picture, versions in @by_picture {
+    every version in versions {
+      version.picture == picture and @by_path.get(version.path) == version
+    }
+  }
 
-pub fn Catalog.find(self, path: Str) -> read Version? { @by_path.get(path) }
+// Whether this is what the list says of the file at `version.path`.
+pub spec fn Catalog.lists(self, version: Version) -> Bool { @by_path.get(version.path) == version }
 
-pub fn Catalog.versions_of(self, picture: Picture) -> [Version] { @by_picture.get(picture) else [] }
+pub fn Catalog.find(self, path: Str) -> read Version? {
+  claim if result is some(version) { version.path == path and @lists(version) }
+  claim every version: Version {
+    if @lists(version) and version.path == path { result == version }
+  }
+
+  @by_path.get(path)
+}
+
+pub fn Catalog.versions_of(self, picture: Picture) -> [Version] {
+  claim every version: Version {
+    result.has(version) == (@lists(version) and version.picture == picture)
+  }
+
+  @by_picture.get(picture) else []
+}
+
+fn Catalog.add(edit self, version: Version) {
+  proved require not @by_path.has(version.path)
+
+  @by_picture.get_or_insert(version.picture, []).push(version)
+  @by_path[version.path] = version
+}
 
 data Row { path: Text, width: Pixels, height: Pixels, bytes: ByteCount, picture: Text? }
 Row is csv.Csv
 
-pub fn parse(text: Str) -> Catalog {
+pub fn parse(text: Str) -> Catalog { of_rows(sheet.rows<Row>(text, optional: ["picture"])) }
+
+// Whether `version` has the numbers and the label that `row` gives it.
+spec fn is_from(row: Row, version: Version) -> Bool {
+  (version.width, version.height, version.bytes) == (row.width, row.height, row.bytes)
+    and match version.picture.name {
+      :labeled(label) => row.picture == label
+      :from_path(_) => row.picture is none
+    }
+}
+
+fn of_rows(rows: [(Int, Row)]) -> Catalog {
+  // There's one file for each row, in order, and no other.
+  claim if succeeds {
+    result.by_path.size == rows.size and every at, (_, row) in rows {
+      version = result.by_path.entry_list()[at].value
+      plain_path(row.path) == version.path and is_from(row, version)
+    }
+  }
+
   var catalog = Catalog {}
-  for (line, row) in sheet.rows<Row>(text, optional: ["picture"]) {
+  for (line, row) in rows {
     path = plain_path(row.path)
       else fail sheet.Invalid { line, message: "the path must name a file inside the site" }
     if catalog.by_path.has(path) {
@@ -39,9 +92,7 @@ pub fn parse(text: Str) -> Catalog {
     }
 
     picture = picture_of(path, row)
-    version = Version { path, width: row.width, height: row.height, bytes: row.bytes, picture }
-    catalog.by_picture.get_or_insert(picture, []).push(version)
-    catalog.by_path[path] = version
+    catalog.add(Version { path, width: row.width, height: row.height, bytes: row.bytes, picture })
   }
 
   catalog
