@@ -34,12 +34,12 @@ spec fn is_near_duplicate(kept: Version, other: Version) -> Bool {
 }
 
 // Whether a tag whose `src` is `named` could offer `version` as a smaller size.
-spec fn is_smaller_size(named: Version, version: Version) -> Bool {
+pub spec fn is_smaller_size(named: Version, version: Version) -> Bool {
   version.picture == named.picture and version.width < named.width and has_shape_of(named, version)
 }
 
 // Whether `version` is a rung, or a near duplicate of one that's at least as wide.
-spec fn is_covered(rungs: [Version], version: Version) -> Bool {
+pub spec fn is_covered(rungs: [Version], version: Version) -> Bool {
   rungs.any(rung => rung.width >= version.width and is_near_duplicate(rung, version))
 }
 
@@ -53,6 +53,8 @@ pub fn choose(named: Version, versions: [Version], display_width: Pixels) -> Lis
     rung.picture == named.picture and rung.width <= named.width and has_shape_of(named, rung)
   }
 
+  claim every rung in result { rung == named or is_smaller_size(named, rung) }
+
   // No rung is a near duplicate of any above it.
   claim every at in 1..result.size {
     every above in 0..at { not is_near_duplicate(result[above], result[at]) }
@@ -64,7 +66,6 @@ pub fn choose(named: Version, versions: [Version], display_width: Pixels) -> Lis
 
   // It's the lightest that's twice as wide as the container, and the narrower if two weigh the
   // same.
-  claim result[0] == named or is_smaller_size(named, result[0])
   claim every version in versions {
     if is_smaller_size(named, version) and version.width >= 2 * display_width {
       (result[0].bytes, result[0].width) <= (version.bytes, version.width)

@@ -24,6 +24,8 @@ pub fn places(
   containers: Containers,
   screen_width: Pixels,
 ) -> List<Place> {
+  claim result.size == outline.image_elements(events).size
+
   var layout = Layout.new(screen_width, containers.find(html.Tag { name: "body" }))
   var found = List<Place>()
   for event in events {

@@ -12,6 +12,12 @@ pub data Element { tag: html.Tag, start: Size, end: Size }
 
 pub fn Element.is_image(self) -> Bool { @tag.name == "img" }
 
+pub spec fn image_elements(events: [Event]) -> [Element] {
+  last = events.last() else return []
+  earlier = image_elements(events[..events.size - 1])
+  if last is :open(element) and element.tag.name == "img" { earlier + [element] } else { earlier }
+}
+
 pub fn events(page: [u8]) -> List<Event> {
   source = as_text(page)
   var tokens = html.tokenizer(source), outline = Outline {}

@@ -6,7 +6,7 @@ import ./ladder
 import ./layout { Dimensions, Place }
 import ./loading { Loading }
 import ./outline { Element, Event }
-import ./tag
+import ./tag { Setting }
 
 pub data Site { catalog: Catalog, containers: Containers, screen: Dimensions }
 
@@ -26,22 +26,90 @@ pub fn Update.changes(self, page: [u8]) -> Bool {
   @written != page[@image.element.start..@image.element.end]
 }
 
+// Whether `update` puts one image tag in place of another, with the same unrelated attributes.
+pub spec fn Update.is_retouch_of(self, page: [u8]) -> Bool {
+  page.slice(@image.element.start, @image.element.end) is some(original)
+    and tag.is_retouched(original, @written)
+}
+
+// What a browser reads for this attribute in the new tag.
+spec fn Update.value(self, attribute: tag.Attribute) -> [u8]? { tag.value_in(@written, attribute) }
+
 // Returns an update for each image tag, in order. `path` is where the page is in the site.
 pub fn updates(page: [u8], path: Str, site: Site) -> List<Update> {
+  spec found = outline.events(page)
+  claim result.map(update => update.image.element) == outline.image_elements(found)
+  claim every update in result { update.is_retouch_of(page) }
+  claim every update in result { update.image.has_own_source(site.catalog) }
+
+  // Each tag has its own place, and what's written on it follows from that and from its own file.
+  claim result.map(update => update.place) == layout.places(
+    found,
+    result.map(update => update.image.dimensions()),
+    site.containers,
+    site.screen.width,
+  )
+  claim every update in result {
+    if update.image.source is :listed(named, src) {
+      update.value(:width) == signed_decimal(named.width)
+        and update.value(:height) == signed_decimal(named.height)
+        and update.value(:sizes) == sizes(named, update.place).bytes
+        and update.value(:srcset)
+          == srcset(ladder_for(named, update.place, site.catalog), src).bytes
+    }
+  }
+
+  claim every at, update in result {
+    is_late =
+      update.place.top >= site.screen.height and result[..at].any(earlier => earlier.place.is_shown)
+    update.value(:loading) == if is_late { "lazy".bytes } else { "eager".bytes }
+  }
+
+  // A tag whose file isn't listed keeps whatever else she wrote.
+  claim every update in result {
+    original = page[update.image.element.start..update.image.element.end]
+    update.image.source is :listed(_, _) or every attribute: tag.Attribute {
+      attribute == :loading or update.value(attribute) == tag.value_in(original, attribute)
+    }
+  }
+
+  // Nobody waits for the first picture, or for one on the first screen.
+  claim every at, update in result {
+    if at == 0 or update.place.top < site.screen.height { update.value(:loading) == "eager".bytes }
+  }
+
   events = outline.events(page)
   images = find_images(page, events, path, site.catalog)
   dimensions = images.map(image => image.dimensions())
   places = layout.places(events, dimensions, site.containers, site.screen.width)
   choices = loading.choose(places, site.screen.height)
-  List.filled_by(images.size, at => {
-    image = images[at]
-    var written = copy page[image.element.start..image.element.end]
-    for (attribute, value) in settings(image.source, places[at], choices[at], site.catalog) {
-      written = tag.with_attribute(written, attribute, value)
-    }
+  List.filled_by(
+    images.size,
+    at => update_for(page, images[at], places[at], choices[at], site.catalog),
+  )
+}
 
-    Update { image, place: places[at], written }
-  })
+fn update_for(page: [u8], image: Image, place: Place, choice: Loading, files: Catalog) -> Update {
+  spec original = page[image.element.start..image.element.end]
+  claim result.image == image and result.place == place and result.is_retouch_of(page)
+  claim result.value(:loading) == choice.name.bytes
+  claim if image.source is :listed(named, src) {
+    result.value(:width) == signed_decimal(named.width)
+      and result.value(:height) == signed_decimal(named.height)
+      and result.value(:sizes) == sizes(named, place).bytes
+      and result.value(:srcset) == srcset(ladder_for(named, place, files), src).bytes
+  } else {
+    every attribute: tag.Attribute {
+      attribute == :loading or result.value(attribute) == tag.value_in(original, attribute)
+    }
+  }
+
+  written = tag.with_settings(
+    page[image.element.start..image.element.end],
+    settings(image.source, place, choice, files),
+  )
+
+  Update { image, place, written }
 }
 
 // Where the last of `changes` ends in the original page.
@@ -57,6 +125,8 @@ spec fn rebuilt(page: [u8], changes: [Update]) -> [u8] {
 }
 
 pub fn apply(page: [u8], changes: [Update]) -> List<u8> {
+  proved require every change in changes { change.is_retouch_of(page) }
+
   // Everything before, between and after the image tags keeps its bytes.
   claim result == rebuilt(page, changes) + page[end_of(changes)..]
 
@@ -71,7 +141,27 @@ pub fn apply(page: [u8], changes: [Update]) -> List<u8> {
   output
 }
 
+// Whether `source` has the file list's row for the file that `src` leads to, just if there is one.
+spec fn is_source(element: Element, base: Base, files: Catalog, source: Source) -> Bool {
+  if element.tag.get("src") is some(written)
+      and not written.is_blank()
+      and base.locate(written) is :local(found)
+      and files.find(found.path) is some(row) {
+    source is :listed(named, src) and src == found and named == row and files.lists(named)
+  } else {
+    source is not :listed(_, _)
+  }
+}
+
+// This leaves open which base applies to the tag.
+spec fn Image.has_own_source(self, files: Catalog) -> Bool {
+  any base: Base { is_source(@element, base, files, @source) }
+}
+
 fn find_images(page: [u8], events: [Event], path: Str, files: Catalog) -> List<Image> {
+  claim result.map(image => image.element) == outline.image_elements(events)
+  claim every image in result { image.has_own_source(files) }
+
   var images = List<Image>(), base = Base.of_page(path), has_base_element = false
   var line = 1, counted_to = 0
   for event in events {
@@ -94,6 +184,8 @@ fn find_images(page: [u8], events: [Event], path: Str, files: Catalog) -> List<I
 }
 
 fn source_of(element: Element, base: Base, files: Catalog) -> Source {
+  claim is_source(element, base, files, result)
+
   src = element.tag.get("src") else return :missing
   if src.is_blank() { return :missing }
   match base.locate(src) {
@@ -122,24 +214,45 @@ fn Image.written_pixels(self, attribute: Str) -> Pixels? {
 }
 
 // Returns the attributes that a tag should have.
-fn settings(
-  source: Source,
-  place: Place,
-  choice: Loading,
-  files: Catalog,
-) -> List<(tag.Attribute, Text)> {
-  :listed(named, src) = source else return [(:loading, choice.name)]
-  rungs = ladder.choose(named, files.versions_of(named.picture), place.width)
+fn settings(source: Source, place: Place, choice: Loading, files: Catalog) -> List<Setting> {
+  when = Setting { attribute: :loading, value: choice.name }
+  :listed(named, src) = source else return [when]
   [
-    (:width, "{named.width}"),
-    (:height, "{named.height}"),
-    (:srcset, srcset(rungs, src)),
-    (:sizes, sizes(named, place)),
-    (:loading, choice.name),
+    Setting { attribute: :width, value: "{named.width}" },
+    Setting { attribute: :height, value: "{named.height}" },
+    Setting { attribute: :srcset, value: srcset(ladder_for(named, place, files), src) },
+    Setting { attribute: :sizes, value: sizes(named, place) },
+    when,
   ]
 }
 
+fn ladder_for(named: Version, place: Place, files: Catalog) -> List<Version> {
+  claim result == ladder.choose(named, files.versions_of(named.picture), place.width)
+
+  // Each rung is a row of the file list, and shows the same picture in the same crop.
+  claim every rung in result {
+    if files.lists(named) {
+      files.lists(rung) and (rung == named or ladder.is_smaller_size(named, rung))
+    }
+  }
+
+  // No useful row is overlooked.
+  claim every version: Version {
+    if files.lists(version) and ladder.is_smaller_size(named, version) {
+      version.width >= result[0].width or ladder.is_covered(result, version)
+    }
+  }
+
+  ladder.choose(named, files.versions_of(named.picture), place.width)
+}
+
 fn srcset(rungs: [Version], src: Address) -> Text {
+  // Each file's address is followed by that file's own width, narrowest first.
+  claim result.bytes
+    == rungs.reversed()
+      .map(rung => src.written_for(rung.path).bytes + " " + signed_decimal(rung.width) + "w")
+      .join(", ")
+
   rungs.reversed().map(rung => "{src.written_for(rung.path)} {rung.width}w").join(", ")
 }
 

@@ -93,6 +93,8 @@ pub spec fn read_from(tag: [u8], from: Int) -> Reading {
 
 // Whether these bytes are one whole image tag, and nothing more.
 pub spec fn is_image_tag(tag: [u8]) -> Bool {
+  opaque
+
   tag.size > tag_name_end
     and tag[..tag_name_end].equals_no_case_ascii("<img")
     and (tag[tag_name_end] == '>' or continues(:separators, tag[tag_name_end]))

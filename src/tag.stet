@@ -12,11 +12,15 @@ pub type Value = Text where not it.has('"')
 
 // What a browser reads for this attribute.
 pub spec fn value_in(tag: [u8], attribute: Attribute) -> [u8]? {
+  opaque
+
   reading.value(tag, attribute.name)
 }
 
 // The attributes that the program has no business with, in order and as they're written.
 pub spec fn unrelated(tag: [u8]) -> [reading.Attribute] {
+  opaque
+
   reading.attributes(tag).filter(each => is_unrelated(each.name))
 }
 
@@ -60,6 +64,44 @@ pub fn with_attribute(tag: [u8], attribute: Attribute, value: Value) -> List<u8>
     concat([tag[..slot.start], slot.separator, "{attribute.name}=\"{value}\"", tag[slot.end..]])
   proof slot_is_filled(tag, starts, attribute, slot, value, changed)
   changed
+}
+
+// Whether both are whole image tags, which have the same unrelated attributes.
+pub spec fn is_retouched(before: [u8], after: [u8]) -> Bool {
+  reading.is_image_tag(before)
+    and reading.is_image_tag(after)
+    and unrelated(after) == unrelated(before)
+}
+
+pub data Setting { attribute: Attribute, value: Value }
+
+// Returns `tag` with all of `settings`. New attributes are added in that order.
+pub fn with_settings(tag: [u8], settings: [Setting]) -> List<u8> {
+  proved require settings.size > 0
+  proved require every at, setting in settings {
+    every earlier in settings[..at] { earlier.attribute != setting.attribute }
+  }
+
+  claim is_retouched(tag, result)
+  claim every setting in settings { value_in(result, setting.attribute) == setting.value.bytes }
+  claim every other: Attribute {
+    settings.any(setting => setting.attribute == other)
+      or value_in(result, other) == value_in(tag, other)
+  }
+
+  var written = copy tag
+  for done, setting in settings {
+    invariant if done == 0 { written == tag } else { is_retouched(tag, written) }
+    invariant every set in settings[..done] { value_in(written, set.attribute) == set.value.bytes }
+    invariant every other: Attribute {
+      settings[..done].any(set => set.attribute == other)
+        or value_in(written, other) == value_in(tag, other)
+    }
+
+    written = with_attribute(written, setting.attribute, setting.value)
+  }
+
+  written
 }
 
 // Whether `slot` is just the text of the first attribute of this name.
