@@ -39,6 +39,13 @@ data Refusal { message: Text }
 const mistake_code: u8 = 1
 const failure_code: u8 = 2
 
+// Only `update_page` changes a file, and never in a dry run.
+claim never uses files except [files.read, update_page]
+
+claim before update_page(_, _, _, is_dry_run) {
+  any cli.read<Options>(_, _, _, _, _) returned options { is_dry_run == options.dry_run }
+}
+
 fn main() -> u8 {
   options = cli.read<Options>("imgtags") catch e { return cli.report(e) }
   site = read_site(options) catch e { return refuse(e) }
@@ -90,6 +97,13 @@ fn update_page(file: cli.File, top: Str, site: Site, is_dry_run: Bool) -> u8 {
   claim if is_dry_run { io.update never called }
   claim never uses files except [files.read, io.update]
 
+  // It only changes the page that it's given, and only if that's really inside the site's folder.
+  claim before io.update(changed, _, _, _) {
+    changed.display() == file.path().display() and any io.real_path(asked) returned real {
+      asked.display() == changed.display() and real.starts_with(top)
+    }
+  }
+
   name = file.text()
   full_path = io.real_path(file.path())
   path = full_path.strip_prefix(top)
@@ -102,6 +116,11 @@ fn update_page(file: cli.File, top: Str, site: Site, is_dry_run: Bool) -> u8 {
     lines = report.preview(name, original, updates)
   } else {
     io.update(file.path(), contents => {
+      // What's saved is the page as it was just read, with each of its image tags updated.
+      claim if succeeds {
+        contents is some(had) and result == page.apply(had, page.updates(had, path, site))
+      }
+
       original = contents else fail io.error(file.path(), :missing)
       updates = plan(name, original, path, site)
       lines = [report.summary(name, original, updates)]
