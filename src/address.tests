@@ -18,6 +18,7 @@ test "an address is read as a browser reads it" {
   expect path_at(base, each("a.jpg", "./a.jpg", " a.jpg\n", "a.jpg?v=2#x", "x/../a.jpg"))
     == "trips/a.jpg"
   expect path_at(base, each("../img/a b.jpg", "/img/a%20b.jpg", `..\img\a b.jpg`)) == "img/a b.jpg"
+  expect path_at(base, "a.\n\tjpg") == "trips/a.jpg"
   expect path_at(base, "/100%.jpg") == "100%.jpg"
   expect path_at(base, "../../a.jpg") == "(outside)"
   expect path_at(base, each("https://x.example/a.jpg", "//x.example/a.jpg", "data:image/gif,"))
@@ -36,6 +37,7 @@ test "a version's address is written the way src is" {
   expect rewritten("trips/oslo.html", "../img/a.jpg", "img/a-800.jpg") == "../img/a-800.jpg"
   expect rewritten("trips/oslo.html", "/img/a.jpg", "img/a-800.jpg") == "/img/a-800.jpg"
   expect rewritten("trips/oslo.html", "big/a.jpg", "trips/small/a.jpg") == "small/a.jpg"
+  expect rewritten("trips/oslo.html", "a.jpg", "trips") == "../trips"
   expect rewritten("index.html", "a.jpg?v=2&x=1 2,", "b.jpg") == "b.jpg?v=2&amp;x=1%202%2C"
   expect rewritten("index.html", "a.jpg", `é, "b".jpg`) == "%C3%A9%2C%20%22b%22.jpg"
 }

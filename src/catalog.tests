@@ -31,7 +31,13 @@ test "any other difference in the name makes another picture" {
   expect not is_one_picture("IMG_4021.jpg,1600,1067", "IMG_4022.jpg,800,533")
   expect not is_one_picture("a-1600.jpg,1600,1067", "a-tight-800.jpg,800,533")
   expect not is_one_picture("a.jpg,1600,1067", "a800.jpg,800,533")
+  expect not is_one_picture("a.jpg,1600,1067", "a-533.jpg,800,533")
   expect not is_one_picture("2024/a-1600.jpg,1600,1067", "2025/a-800.jpg,800,533")
+}
+
+test "a dot in a folder's name doesn't begin a format" {
+  expect is_one_picture("v1.2/a,1600,1067", "v1.2/a-800,800,533")
+  expect not is_one_picture("v1.2/a,1600,1067", "v1-800.2/a,800,533")
 }
 
 test "formats are kept apart" {

@@ -23,6 +23,7 @@ test "a picture has the width of the nearest listed container" {
   expect widths("<main><p><img><p class=small><a><img></a><p><img class=small></main><img>")
     == [600, 150, 150, 1500]
   expect placed("<main><img></main><img>").map(place => place.is_contained) == [true, false]
+  expect placed("<img class=small>")[0].is_contained
   expect placed("<img>", "container,width\nbody,700")[0].width == 700
 }
 
@@ -62,6 +63,11 @@ test "text takes a line for each 75 characters of a 600 pixel container" {
   expect tops("<main><p>{"word ".repeat(15)}</p><img>") == [24]
   expect tops("<main><p>{"word ".repeat(15)}a</p><img>") == [48]
   expect tops("<main><p>{"<b>word</b> ".repeat(150)}</p><img>") == [240]
+}
+
+test "text that isn't laid out in lines doesn't push a picture down" {
+  name = each("svg", "select", "iframe", "script")
+  expect tops("<{name}>{"word ".repeat(999)}</{name}><p><img>") == [0]
 }
 
 test "what's hidden takes no room" {

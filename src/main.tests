@@ -64,6 +64,8 @@ test "--site says where the file list's paths start" with scenarios {
     ).exit_code == 0
     expect read_file("www/index.html") == updated_home
     expect (read_file("www/trips/oslo.html") else "").contains("../a-800.jpg 800w, ../a.jpg 1600w")
+    expect run_command("{lists} --site / index.html").stderr
+      == "index.html:2: here/a.jpg isn't in the file list, so only its loading is set\n"
     expect run_command("{lists} --site www index.html")
       == refused("index.html: it isn't inside the site's folder, which --site names")
   })
@@ -147,6 +149,7 @@ test "on a screen narrower than the container, all that fits is still eager" wit
 table Warning | tag: Str                            | exit_code: u8 | message: Str {
   unlisted    | "<main><img src=b%20c.jpg>"         | 1             | "b c.jpg isn't in the file list, so only its loading is set"
   no_src      | "<main><img alt=Dawn>"              | 1             | "the tag has no src, so only its loading is set"
+  blank_src   | "<main><img src=' '>"               | 1             | "the tag has no src, so only its loading is set"
   remote      | "<main><img src=//x.example/a.jpg>" | 0             | "the picture isn't a file of this site, so only its loading is set"
   resized     | "<main><img src=a.jpg width=50%>"   | 0             | "width 50% becomes 1600; if that was a display size, set it in CSS"
   lowered     | "<main><img src=a.jpg height=40>"   | 0             | "height 40 becomes 1000; if that was a display size, set it in CSS"
@@ -190,6 +193,15 @@ test "a page that can't be used doesn't stop the others" with scenarios {
 
     expect read_file("a.jpg") == "\0<img>"
     expect read_file("gone.html") is none
+  })
+}
+
+test "a page in UTF-16 is refused" with scenarios {
+  with_site(() => {
+    page = concat([[0xff, 0xfe], home.bytes.flat_map(byte => [byte, 0])])
+    write_file("index.html", page)
+    expect run_command("{lists} index.html")
+      == refused("index.html: it isn't HTML in UTF-8 or a similar encoding")
   })
 }
 

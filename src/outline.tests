@@ -28,6 +28,7 @@ test "end tags that may be left out are supplied" {
 
 test "a stray end tag closes nothing, and nor does a slash outside SVG" {
   expect sketch("<body><div/></span></body><img>") == "body(div(img()"
+  expect sketch("<html><main></html><img>") == "html(main(img()"
   expect sketch("<svg/><svg><path/></svg>") == "svg()svg(path())"
 }
 

@@ -68,6 +68,10 @@ test "addresses start from the page's folder, or from its first base element" {
     == ["../img/harbor-400.jpg 400w"]
   expect values(updated("<base href=img/><base href=x/><img src=harbor-400.jpg>"), "srcset")
     == ["harbor-400.jpg 400w"]
+  expect values(
+    updated("<base href=x/><img src=../../img/harbor-400.jpg>", "trips/a.html"),
+    "srcset",
+  ) == ["../../img/harbor-400.jpg 400w"]
 }
 
 test "pictures below the first screen load late" {
@@ -81,6 +85,17 @@ test "a picture that isn't listed only has its loading set, and takes the room t
   src = each("src=x.jpg", "src=../x.jpg", "src=//x.example/img/harbor.jpg", "src=''", "alt=x")
   expect updated("<img {src} width=1440 height=900 loading=lazy><br><img {src}>")
     == "<img {src} width=1440 height=900 loading=\"eager\"><br><img {src} loading=\"lazy\">"
+}
+
+test "a declared size moves the next picture down by its height, and only if it's in pixels" {
+  (size, next) = each(
+    ("width=1000 height=899", "eager"),
+    ("width=100 height=900", "lazy"),
+    ("width=' 100px' height=900px", "lazy"),
+    ("width=100% height=900", "eager"),
+  )
+
+  expect values(updated("<img src=x.jpg {size}><br><img>"), "loading") == ["eager", next]
 }
 
 test "a page in Latin-1 keeps its bytes" {

@@ -32,6 +32,7 @@ test "of a repeated attribute, the one that a browser reads is set" {
 test "text with a typo in it isn't split" {
   expect with_width("<img alt=>") == `<img width="8" alt=>`
   expect with_width(`<img alt="the "blue" hour">`) == `<img width="8" alt="the "blue" hour">`
+  expect with_width(`<img alt="a"=b c>`) == `<img width="8" alt="a"=b c>`
   expect with_width("<img src=a <figcaption>") == `<img width="8" src=a <figcaption>`
 }
 
