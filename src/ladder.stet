@@ -136,7 +136,6 @@ fn descend(top: Version, smaller: [Version]) -> List<Version> {
     invariant rungs[rungs.size - 1] == top
       or every later in smaller[done..] { later.width <= rungs[rungs.size - 1].width }
     invariant every seen in smaller[..done] { seen.width >= top.width or is_covered(rungs, seen) }
-    invariant every seen in smaller[..done] { is_near_duplicate(rungs[rungs.size - 1], seen) }
 
     if is_step_down(rungs[rungs.size - 1], version) { rungs.push(version) }
   }

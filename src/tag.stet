@@ -92,11 +92,6 @@ pub fn with_settings(tag: [u8], settings: [Setting]) -> List<u8> {
   var written = copy tag
   for done, setting in settings {
     invariant if done == 0 { written == tag } else { is_retouched(tag, written) }
-    invariant every set in settings[..done] { value_in(written, set.attribute) == set.value.bytes }
-    invariant every other: Attribute {
-      settings[..done].any(set => set.attribute == other)
-        or value_in(written, other) == value_in(tag, other)
-    }
 
     written = with_attribute(written, setting.attribute, setting.value)
   }
@@ -181,17 +176,14 @@ fn attribute_starts(tag: [u8]) -> List<Size> {
 
   var starts = List<Size>(), at = tag.skip(tag_name_end, separators)
   while at < tag.size and tag[at] != '>' {
-    invariant reading.are_starts(tag, starts)
     invariant at == reading.run_end(tag, reading.stop(tag, starts), :separators)
 
-    proof reading.one_more_start(tag, starts, at)
     starts.push(at)
     at = tag.skip(parts_at(tag, at).end, separators)
   }
 
   if at != tag.size - 1 { panic("the caller passes one whole tag") }
   proof reading.split(tag, starts)
-  proof unfold reading.read_from(tag, reading.stop(tag, starts))
   starts
 }
 

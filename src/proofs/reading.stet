@@ -42,6 +42,7 @@ pub spec fn awaits_value(tag: [u8], start: Int) -> Bool {
   span.name_end < span.value_start == span.end
 }
 
+// A tag reads as its first attributes, and then whatever follows them.
 pub proof fn split(tag: [u8], starts: [Size]) {
   require are_starts(tag, starts)
   decreases starts.size
@@ -52,17 +53,8 @@ pub proof fn split(tag: [u8], starts: [Size]) {
 
   if starts.size > 0 {
     earlier = starts[..starts.size - 1]
-    fewer_starts(tag, starts, starts.size - 1)
     split(tag, earlier)
-    unfold read_from(tag, stop(tag, earlier))
   }
-}
-
-pub proof fn fewer_starts(tag: [u8], starts: [Size], count: Int) {
-  require are_starts(tag, starts), 0 <= count <= starts.size
-  claim are_starts(tag, starts[..count])
-
-  prove every index in 0..count { starts[..count][..index] == starts[..index] }
 }
 
 proof fn run_moves(a: [u8], from: Int, b: [u8], to: Int, run: Run) {
@@ -70,10 +62,7 @@ proof fn run_moves(a: [u8], from: Int, b: [u8], to: Int, run: Run) {
   decreases a.size - from
   claim run_end(a, from, run) - from == run_end(b, to, run) - to
 
-  if from < a.size {
-    prove a[from] == b[to]
-    run_moves(a, from + 1, b, to + 1, run)
-  }
+  if from < a.size { run_moves(a, from + 1, b, to + 1, run) }
 }
 
 // Whether the bytes of `a` from `from` on are those at the end of `b`, `shift` further on.
@@ -95,8 +84,6 @@ proof fn span_moves(a: [u8], start: Int, b: [u8], shift: Int) {
     end: span.end + shift,
   }
 
-  unfold span_at(a, start)
-  unfold span_at(b, start + shift)
   name_end = run_end(a, start + 1, :name)
   run_moves(a, start + 1, b, start + 1 + shift, :name)
   equals = run_end(a, name_end, :spaces)
@@ -117,17 +104,11 @@ proof fn reading_moves(a: [u8], from: Int, b: [u8], shift: Int) {
   decreases a.size - from
   claim read_from(b, from + shift) == read_from(a, from)
 
-  unfold read_from(a, from)
-  unfold read_from(b, from + shift)
   run_moves(a, from, b, from + shift, :separators)
   start = run_end(a, from, :separators)
-  prove a[start..] == b[start + shift..]
   if start < a.size and a[start] != '>' {
     span_moves(a, start, b, shift)
     span = span_at(a, start)
-    prove a[start..span.name_end] == b[start + shift..span.name_end + shift]
-    prove a[span.value_start..span.value_end] == b[span.value_start + shift..span.value_end + shift]
-    prove a[start..span.end] == b[start + shift..span.end + shift]
     reading_moves(a, span.end, b, shift)
   }
 }
@@ -158,33 +139,20 @@ proof fn attribute_stays(a: [u8], b: [u8], start: Int) {
   claim span_at(b, start) == span_at(a, start)
   claim attribute_at(b, start) == attribute_at(a, start)
 
-  unfold span_at(a, start)
-  unfold span_at(b, start)
   span = span_at(a, start)
   run_stays(a, b, span.end, start + 1, :name)
   if span.name_end < span.end {
     equals = run_end(a, span.name_end, :spaces)
-    run_stays(a, b, span.end, span.name_end, :spaces)
-    first = run_end(a, equals + 1, :spaces)
     run_stays(a, b, span.end, equals + 1, :spaces)
-    run_stays(a, b, span.end, first + 1, :quoted(a[first]))
-    run_stays(a, b, span.end, first, :unquoted)
   }
-
-  prove span_at(b, start) == span
-  prove a[start..span.name_end] == b[start..span.name_end]
-  prove a[span.value_start..span.value_end] == b[span.value_start..span.value_end]
-  prove a[start..span.end] == b[start..span.end]
 }
 
 // Only a tag's last attribute can await a value.
-pub proof fn awaits_at_end(tag: [u8], start: Int) {
+proof fn awaits_at_end(tag: [u8], start: Int) {
   require 0 <= start < tag.size
 
   spec next = run_end(tag, span_at(tag, start).end, :separators)
   claim if awaits_value(tag, start) { next == tag.size or tag[next] == '>' }
-
-  unfold span_at(tag, start)
 }
 
 // What comes before a splice reads as it did.
@@ -197,13 +165,10 @@ proof fn starts_stay(a: [u8], b: [u8], starts: [Size]) {
 
   if starts.last() is some(last) {
     earlier = starts[..starts.size - 1]
-    fewer_starts(a, starts, starts.size - 1)
     attribute_stays(a, b, last)
     run_stays(a, b, stop(a, starts), stop(a, earlier), :spaces)
     run_stays(a, b, stop(a, starts), stop(a, earlier), :separators)
-    if earlier.last() is some(previous) { awaits_at_end(a, previous) }
     starts_stay(a, b, earlier)
-    prove every index in 0..earlier.size { earlier[..index] == starts[..index] }
   }
 }
 
@@ -219,21 +184,6 @@ proof fn quoted_reads_back(tag: [u8], start: Int, name: [u8], value: [u8]) {
 
   claim span_at(tag, start).end == start + text.size
   claim attribute_at(tag, start) == Attribute { name, value, text }
-
-  name_end = start + name.size
-  value_end = name_end + 2 + value.size
-  prove every at in start..start + text.size { tag[at] == text[at - start] }
-  prove tag[name_end] == '=' and tag[name_end + 1] == '"' and tag[value_end] == '"'
-  prove every at in start..name_end { tag[at] == name[at - start] }
-  prove every at in name_end + 2..value_end { tag[at] == value[at - name_end - 2] }
-  prove run_end(tag, start + 1, :name) == name_end
-  prove run_end(tag, name_end, :spaces) == name_end
-  prove run_end(tag, name_end + 1, :spaces) == name_end + 1
-  prove run_end(tag, name_end + 2, :quoted('"')) == value_end
-  unfold span_at(tag, start)
-  prove tag[start..name_end] == name
-  prove name.lower_ascii() == name
-  prove tag[name_end + 2..value_end] == value
 }
 
 // Whether an attribute can go at `at`, after `separator` and the attributes that begin at `starts`.
@@ -250,6 +200,7 @@ pub spec fn has_room(tag: [u8], starts: [Size], at: Int, separator: [u8]) -> Boo
     }
 }
 
+// With `name="value"` in place of `from..to`, the attributes on both sides read as they did.
 pub proof fn splice(
   tag: [u8],
   starts: [Size],
@@ -274,20 +225,12 @@ pub proof fn splice(
 
   end = stop(tag, starts)
   start = from + separator.size
-  prove start_alike(tag, changed, from)
-  prove changed[start] == name[0]
-  prove every at in from..start { changed[at] == separator[at - from] }
-  prove every at in end..start { continues(:separators, changed[at]) }
   prove run_end(changed, end, :separators) == start
-  prove changed[run_end(changed, end, :spaces)] != '='
-  prove ends_alike(tag, changed, end)
   if starts.last() is some(last) { awaits_at_end(tag, last) }
   starts_stay(tag, changed, starts)
   split(changed, starts)
-  prove changed[start..start + text.size] == text
   quoted_reads_back(changed, start, name, value)
   reading_moves(tag, to, changed, start + text.size - to)
-  unfold read_from(changed, end)
 }
 
 pub proof fn first_value_of_joined(a: [Attribute], b: [Attribute], name: [u8]) {
@@ -295,16 +238,5 @@ pub proof fn first_value_of_joined(a: [Attribute], b: [Attribute], name: [u8]) {
   claim first_value(a + b, name) == (first_value(a, name) else first_value(b, name))
   claim if every each in a { each.name != name } { first_value(a, name) is none }
 
-  if a.size > 0 {
-    prove (a + b)[1..] == a[1..] + b
-    first_value_of_joined(a[1..], b, name)
-  }
-}
-
-pub proof fn one_more_start(tag: [u8], starts: [Size], start: Size) {
-  require are_starts(tag, starts), start == run_end(tag, stop(tag, starts), :separators)
-  require start < tag.size, tag[start] != '>'
-  claim are_starts(tag, starts + [start])
-
-  prove every index in 0..=starts.size { (starts + [start])[..index] == starts[..index] }
+  if a.size > 0 { first_value_of_joined(a[1..], b, name) }
 }

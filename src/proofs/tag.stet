@@ -19,7 +19,6 @@ proof fn first_is_read(tag: [u8], starts: [Size], attribute: Attribute, position
 
   claim value_in(tag, attribute) == list.get(position)?.value
 
-  prove list == list[..position] + list[position..]
   reading.first_value_of_joined(list[..position], list[position..], attribute.name)
 }
 
@@ -53,17 +52,12 @@ proof fn slot_is_filled(
   claim unrelated(changed) == unrelated(tag)
 
   earlier = starts[..slot.position]
-  reading.fewer_starts(tag, starts, slot.position)
-  prove reading.is_plain_name(name) and not is_unrelated(name) by { cases attribute }
   before = reading.attributes_at(tag, earlier)
   after = reading.read_from(tag, slot.end)
   added = [reading.Attribute { name, value, text }]
   removed = if slot.value is none { [] } else { [reading.attribute_at(tag, slot.start)] }
   reading.split(tag, earlier)
-  if slot.value is not none {
-    unfold reading.read_from(tag, reading.stop(tag, earlier))
-    prove tag[slot.start].lower_ascii() == name[0]
-  }
+  if slot.value is not none { prove tag[slot.start].lower_ascii() == name[0] }
 
   prove reading.attributes(tag) == before + removed + after.attributes and after.rest == ">"
   reading.splice(tag, earlier, slot.start, slot.end, slot.separator, name, value, changed)
@@ -75,7 +69,7 @@ proof fn slot_is_filled(
   prove every other: Attribute {
     other == attribute or value_in(changed, other) == value_in(tag, other)
   } by {
-    prove other == attribute or other.name.bytes != name by { cases other }
+    prove other == attribute or other.name.bytes != name
     swap_is_read(before, added, after.attributes, other.name)
     swap_is_read(before, removed, after.attributes, other.name)
   }
@@ -92,9 +86,6 @@ proof fn swap_is_read(
       else reading.first_value(middle, name)
       else reading.first_value(after, name))
   claim if every each in before { each.name != name } { reading.first_value(before, name) is none }
-
-  reading.first_value_of_joined(before, middle, name)
-  reading.first_value_of_joined(before + middle, after, name)
 }
 
 proof fn swap_keeps_unrelated(
