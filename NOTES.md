@@ -7,6 +7,12 @@
   since it can't be told from a stale value that an earlier run wrote. A display size belongs in CSS.
 - **How is a tighter crop with the same proportions recognized?** Dimensions can't show it. It needs
   a name of its own, or its own label in the file list.
+- **Should a camera's number ever count as a size?** It does if it happens to be the file's own width
+  or long edge. So `IMG_4032.jpg` at 4032 by 3024 and `IMG_1600.jpg` at 1600 by 1200 are taken for one
+  picture, against rule 1. Their names can't be told from `harbor_4032.jpg` and `harbor_1600.jpg`, so
+  they need labels.
+- **Is a bare `width` in unquoted text an attribute?** In `alt=Full width view`, a browser takes it for
+  one, and so does the program, which gives it a value and warns.
 
 ## Rules that must always hold
 1. A visitor never gets another picture, or another crop, in place of the one that I chose.
