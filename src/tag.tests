@@ -33,6 +33,7 @@ test "text with a typo in it isn't split" {
   expect with_width("<img alt=>") == `<img width="8" alt=>`
   expect with_width(`<img alt="the "blue" hour">`) == `<img width="8" alt="the "blue" hour">`
   expect with_width(`<img alt="a"=b c>`) == `<img width="8" alt="a"=b c>`
+  expect with_width("<img alt='Ann's >") == `<img width="8" alt='Ann's >`
   expect with_width("<img src=a <figcaption>") == `<img width="8" src=a <figcaption>`
 }
 
@@ -40,6 +41,35 @@ test "a word in text with a stray quote isn't taken for the attribute" {
   text = each(`alt='Ann's width chart'`, `alt="the "full Width view""`)
   expect with_width("<img {text}>") == "<img width=\"8\" {text}>"
   expect with_width("<img width=3 {text}>") == "<img width=\"8\" {text}>"
+}
+
+test "a word in text with no quotes isn't taken for the attribute" {
+  text = each("alt=Full width view", "alt=“Full width view”", "alt=Print width=40 cm")
+  expect with_width("<img {text}>") == "<img width=\"8\" {text}>"
+}
+
+test "nor is a measurement in text with a stray quote, or the next tag's own width" {
+  text = each(
+    `alt='Ann's print, width=40 cm'`,
+    `alt="A 12" width=30 cm print"`,
+    `alt="Dawn><video src="v.mp4" width="640"`,
+    `alt="Dawn" <video width="640"`,
+  )
+
+  expect with_width("<img {text}>") == "<img width=\"8\" {text}>"
+}
+
+test "an old value that has run on into her text isn't overwritten" {
+  text = each(
+    `width="400><figcaption>Dawn</figcaption><img src="b.jpg"`,
+    `width="400><!-- a 12" print --`,
+    `width="400 alt="Dawn"`,
+    `width= alt="Dawn"`,
+    `width= alt=Dawn`,
+    `width=400<figcaption`,
+  )
+
+  expect with_width("<img {text}>") == "<img width=\"8\" {text}>"
 }
 
 table Fragment | text: Str {
