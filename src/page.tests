@@ -213,6 +213,89 @@ test "a damaged page is still updated once and for all" (
   expect updated_bytes(once) == once
 }
 
+// What follows draws a tag with one typo. It knows which bytes she meant as text, whatever a
+// browser makes of them.
+
+table Word | text: Str {
+  plain    | "Dawn"
+  width    | "width"
+  height   | "Height"
+  sizes    | "sizes"
+  measure  | "width=40 cm"
+  owner    | "Ann's"
+  inches   | `12"`
+}
+
+type Words = List<Word> where 1 <= it.size <= 4
+
+table Stale | key: Str  | value: Str {
+  width     | "width"   | "400"
+  height    | "height"  | "300"
+  srcset    | "srcset"  | "x.jpg?v=2"
+  sizes     | "sizes"   | "50vw"
+  loading   | "loading" | "lazy"
+}
+
+type Field = stale(Stale) | alt(Words) | class(Words)
+type Fields = List<Field> where 1 <= it.size <= 4
+
+// What goes around a value. `unclosed` also leaves out the tag's >, if its field is the last.
+table Typo   | before: Str | after: Str {
+  double     | `"`         | `"`
+  single     | "'"         | "'"
+  curly      | "“"         | "”"
+  unquoted   | ""          | ""
+  no_opening | ""          | `"`
+  no_closing | `"`         | ""
+  mismatched | `"`         | "'"
+  no_value   | ""          | ""
+  unclosed   | `"`         | `"`
+}
+
+fn phrase(words: Words) -> Text { words.map(word => word.text).join(" ") }
+
+// Only the field with the typo has a stray quote, so that there's one mistake to a tag.
+fn field_text(field: Field, typo: Typo?) -> Text {
+  (key, value) = match field {
+    :stale(stale) => (stale.key, copy stale.value)
+    :alt(words) => ("alt", phrase(words))
+    :class(words) => ("class", phrase(words))
+  }
+
+  match typo {
+    none => "{key}=\"{value.replace("\"", "&quot;")}\""
+    some(:no_value) => "{key}="
+    some(slip) => "{key}={slip.before}{value}{slip.after}"
+  }
+}
+
+fn expect_text_kept(fields: Fields, faulty: Size, typo: Typo, caption: Words) {
+  var page = "<img src=\"img/harbor.jpg\"", hers = List<Text>()
+  for at, field in fields {
+    text = field_text(field, if at == faulty { typo } else { none })
+    page.add(" {text}")
+    if field is not :stale(_) { hers.push(text) }
+  }
+
+  rest = "<figcaption>{phrase(caption)}</figcaption><video src=\"v.mp4\" width=\"640\"></video>"
+  page.add(if typo == :unclosed and faulty == fields.size - 1 { "\n{rest}" } else { ">{rest}" })
+
+  changed = updated(page)
+  for text in hers { expect changed.count(text) >= page.count(text) }
+  expect changed.ends_with(rest)
+  expect values(changed, "width") == values(page, "width").map(_ => copy "1600")
+  expect updated(changed) == changed
+}
+
+test "wherever a tag has a typo, her words and all that follows keep their bytes" (
+  fields: Fields,
+  caption: Words,
+) {
+  for faulty in 0..fields.size {
+    for typo in Typo.all { expect_text_kept(fields, faulty, typo, caption) }
+  }
+}
+
 // What follows draws a whole portfolio. It knows what each file really shows, and works out the
 // page from that and the README, without reading a file's name or comparing its proportions.
 
