@@ -11,8 +11,6 @@
   or long edge. So `IMG_4032.jpg` at 4032 by 3024 and `IMG_1600.jpg` at 1600 by 1200 are taken for one
   picture, against rule 1. Their names can't be told from `harbor_4032.jpg` and `harbor_1600.jpg`, so
   they need labels.
-- **Is a bare `width` in unquoted text an attribute?** In `alt=Full width view`, a browser takes it for
-  one, and so does the program, which gives it a value and warns.
 
 ## Rules that must always hold
 1. A visitor never gets another picture, or another crop, in place of the one that I chose.
@@ -41,8 +39,10 @@
   `sizes` still follow its listed width.
 - Text is estimated at 8 pixels a character and 24 a line. Pictures share a line while they fit.
 - New attributes go after a tag's last one, or straight after `<img` if the tag has a typo such as a
-  stray quote. In such a tag, a bare word like `height` is kept as text. A value that's already right
-  keeps its spelling.
+  stray quote. A value that's already right keeps its spelling.
+- An old attribute that may really be her text is kept, and the new one goes straight after `<img`,
+  where a browser reads it first. That's one whose value has run on (`width="400>`, `width= alt=Dawn`),
+  one after a typo, or an unquoted one among loose words (`alt=Full width view`).
 - There's a warning when a `width` or `height` is replaced, when a picture is in no listed container,
   and when `src` is narrower than its container although a larger version is listed.
 - A page may be in UTF-8 or a one-byte encoding such as Latin-1, though a `src` is only matched as

@@ -170,6 +170,14 @@ test "a doubtful tag is reported with its line, and the page is still updated" w
   })
 }
 
+test "a word or an empty value isn't reported as a display size" with scenarios {
+  with_site(() => {
+    write_file("index.html", "<main><img src=a.jpg height='' alt=Full width view>")
+    expect run_command("{lists} index.html")
+      == CommandResult { stdout: "index.html: updated 1 of 1 image tag\n" }
+  })
+}
+
 test "a mistake in a list stops the run before any page is changed" with scenarios {
   with_site(() => {
     write_file("containers.csv", "container,width\nmain,0\n")

@@ -285,6 +285,9 @@ fn expect_text_kept(fields: Fields, faulty: Size, typo: Typo, caption: Words) {
   expect changed.ends_with(rest)
   expect values(changed, "width") == values(page, "width").map(_ => copy "1600")
   expect updated(changed) == changed
+
+  // What a run wrote is replaced by the next, so old values never pile up.
+  expect updated(changed.replace("1600", "1700").replace("eager", "lazy")) == changed
 }
 
 test "wherever a tag has a typo, her words and all that follows keep their bytes" (

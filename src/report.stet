@@ -43,7 +43,9 @@ fn warnings_for(update: Update, files: Catalog) -> List<Text> {
 
   var found = List<Text>()
   for (side, pixels) in [("width", named.width), ("height", named.height)] {
-    if update.image.element.tag.get(side) is some(had) and had != "{pixels}" {
+    if update.image.element.tag.get(side) is some(had)
+        and not had.is_blank()
+        and had != "{pixels}" {
       found.push("{side} {had} becomes {pixels}; if that was a display size, set it in CSS")
     }
   }

@@ -33,8 +33,8 @@ spec fn is_unrelated(name: [u8]) -> Bool {
 }
 
 // Where an attribute goes: in place of the bytes `start..end`, which may be none, and after
-// `separator` and `position` other attributes. `value` is what it had, if it was there.
-data Slot { position: Size, start: Size, end: Size, separator: [u8] = [], value: [u8]? = none }
+// `separator` and `position` other attributes.
+data Slot { position: Size, start: Size, end: Size, separator: [u8] = [] }
 
 // Returns `tag` with `attribute` set to `value`. It panics unless `tag` is one whole image tag.
 pub fn with_attribute(tag: [u8], attribute: Attribute, value: Value) -> List<u8> {
@@ -54,12 +54,11 @@ pub fn with_attribute(tag: [u8], attribute: Attribute, value: Value) -> List<u8>
   claim result == tag or result == tag[..kept.start] + kept.separator + text + tag[kept.end..]
 
   // A value that's already right keeps its spelling.
-  claim if not value.is_empty() and value_in(tag, attribute) == value.bytes { result == tag }
+  claim if value_in(tag, attribute) == value.bytes { result == tag }
 
   starts = attribute_starts(tag)
+  if old_value(tag, starts, attribute) == value.bytes { return copy tag }
   slot = slot_for(tag, starts, attribute)
-  proof slot_is_read(tag, starts, attribute, slot)
-  if slot.value == value.bytes { return copy tag }
   changed =
     concat([tag[..slot.start], slot.separator, "{attribute.name}=\"{value}\"", tag[slot.end..]])
   proof slot_is_filled(tag, starts, attribute, slot, value, changed)
@@ -107,14 +106,12 @@ spec fn replaces(tag: [u8], starts: [Size], attribute: Attribute, slot: Slot) ->
     and slot.end == reading.span_at(tag, slot.start).end
     and slot.separator.is_empty()
     and reading.attribute_at(tag, slot.start).name == attribute.name.bytes
-    and slot.value == reading.attribute_at(tag, slot.start).value
 }
 
 // Whether `slot` is empty, and is straight after `<img` or the tag's last attribute.
 spec fn inserts(tag: [u8], starts: [Size], slot: Slot) -> Bool {
   (slot.position == 0 or slot.position == starts.size)
     and slot.start == slot.end
-    and slot.value is none
     and not slot.separator.is_empty()
     and reading.has_room(tag, starts[..slot.position], slot.start, slot.separator)
 }
@@ -126,30 +123,31 @@ spec fn is_slot(tag: [u8], starts: [Size], attribute: Attribute, slot: Slot) -> 
     }
 }
 
+fn old_value(tag: [u8], starts: [Size], attribute: Attribute) -> [u8]? {
+  proved require are_all_starts(tag, starts)
+  claim result == value_in(tag, attribute)
+
+  found = starts.find_where(start => is_named(tag, start, attribute))
+  proof first_is_read(tag, starts, attribute, found else starts.size)
+  had = parts_at(tag, starts[try found])
+  tag[had.value_start..had.value_end]
+}
+
 fn slot_for(tag: [u8], starts: [Size], attribute: Attribute) -> Slot {
   proved require are_all_starts(tag, starts)
   claim is_slot(tag, starts, attribute, result)
 
-  // A value that's there is never left behind a new one.
-  claim if result.value is none { (value_in(tag, attribute) else []).is_empty() }
-
-  has_typo = not starts.all(start => is_well_formed(tag, start))
-
-  // After a stray quote, a bare word is likely to be her text, as in alt='Ann's height chart'. That
-  // stays, and a browser reads the new attribute because it comes first.
-  found = starts.find_where(start => is_named(tag, start, attribute))
-  proof first_is_read(tag, starts, attribute, found else starts.size)
-  if found is some(position) {
+  // An old attribute that may be her text stays, and a browser reads the new one as it comes first.
+  first = Slot { position: 0, start: tag_name_end, end: tag_name_end, separator: " " }
+  if starts.find_where(start => is_named(tag, start, attribute)) is some(position) {
     start = starts[position]
-    had = parts_at(tag, start)
-    if not has_typo or had.end > had.name_end {
-      return Slot { position, start, end: had.end, value: tag[had.value_start..had.value_end] }
-    }
+    if has_run_on(tag, start) or may_be_spilled(tag, starts, position) { return first }
+    return Slot { position, start, end: parts_at(tag, start).end }
   }
 
   // After a typo such as a stray quote, the end of the last attribute may be in the middle of her
   // text. The place after the tag's name is always safe.
-  if starts.last() is some(last) and not has_typo {
+  if starts.last() is some(last) and starts.all(start => is_well_formed(tag, start)) {
     at = parts_at(tag, last).end
     return Slot {
       position: starts.size,
@@ -159,7 +157,42 @@ fn slot_for(tag: [u8], starts: [Size], attribute: Attribute) -> Slot {
     }
   }
 
-  Slot { position: 0, start: tag_name_end, end: tag_name_end, separator: " " }
+  first
+}
+
+// Whether a value seems to have taken in what follows it, as in `width= alt=Dawn`, or in
+// `width="400>`, which goes on to the next quote in the page.
+fn has_run_on(tag: [u8], start: Size) -> Bool {
+  parts = parts_at(tag, start)
+  value = tag[parts.value_start..parts.value_end]
+  if not parts.is_quoted() { return value.has('=') or value.has('<') }
+
+  // A media query has its > in parentheses.
+  value.trim_end().ends_with("=") or value.split(')').any(piece => piece.cut('(').0.has('>'))
+}
+
+// Whether what a browser takes for an attribute may be part of some text before it, as `width` is
+// in `alt='Ann's width chart'` and in `alt=Full width view`.
+fn may_be_spilled(tag: [u8], starts: [Size], position: Size) -> Bool {
+  if not starts[..position].all(start => is_well_formed(tag, start)) { return true }
+  if parts_at(tag, starts[position]).is_quoted() { return false }
+
+  text_at = starts[..position].find_where(start => may_hold_words(tag, start)) else return false
+  starts[text_at..].any(start => not is_well_formed(tag, start) or is_loose_word(tag, start))
+}
+
+fn may_hold_words(tag: [u8], start: Size) -> Bool {
+  is_technical =
+    name_at(tag, start) == "src" or Attribute.from_name(name_at(tag, start)) is not none
+  if is_technical { has_run_on(tag, start) } else { not parts_at(tag, start).is_bare() }
+}
+
+// Whether this is a bare name, other than those that an image tag may really have.
+fn is_loose_word(tag: [u8], start: Size) -> Bool {
+  name = name_at(tag, start)
+  parts_at(tag, start).is_bare()
+    and not name.starts_with("data-")
+    and name is not "alt" | "crossorigin" | "hidden" | "ismap"
 }
 
 const separators = ascii_set(" \t\n\r\u{c}/")
@@ -190,6 +223,10 @@ fn attribute_starts(tag: [u8]) -> List<Size> {
 // `end` is past any closing quote, and before the space that follows.
 data Parts { name_end: Size, value_start: Size, value_end: Size, end: Size }
 
+fn Parts.is_bare(self) -> Bool { @end == @name_end }
+
+fn Parts.is_quoted(self) -> Bool { @end > @value_end }
+
 fn parts_at(tag: [u8], start: Size) -> Parts {
   require start < tag.size and not is_html_space(tag[start])
   spec span = reading.span_at(tag, start)
@@ -216,6 +253,12 @@ fn is_named(tag: [u8], start: Size, attribute: Attribute) -> Bool {
   tag[start..parts_at(tag, start).name_end].equals_no_case_ascii(attribute.name)
 }
 
+fn name_at(tag: [u8], start: Size) -> Text {
+  tag[start..parts_at(tag, start).name_end].utf8_lossy().lower_ascii()
+}
+
+fn is_quote(byte: u8) -> Bool { byte is '"' | '\'' }
+
 fn is_html_space(byte: u8) -> Bool { byte is ' ' | '\t' | '\n' | '\r' | 0x0c }
 
 fn is_well_formed(tag: [u8], start: Size) -> Bool {
@@ -224,7 +267,12 @@ fn is_well_formed(tag: [u8], start: Size) -> Bool {
   // Whatever was put after a bare `alt=` would become its value.
   parts = parts_at(tag, start)
   awaits_value = parts.name_end < parts.value_start and parts.value_start == parts.end
-  not awaits_value and not tag[start..parts.name_end].any(byte => byte is '"' | '\'' | '<' | '=')
+  has_stray_quote = (parts.is_bare() and is_quote(tag[start - 1]))
+    or (not parts.is_quoted() and is_quote(tag[parts.end - 1]))
+
+  not awaits_value
+    and not has_stray_quote
+    and not tag[start..parts.name_end].any(byte => is_quote(byte) or byte is '<' | '=')
 }
 
 // If the attribute begins a line, the next one gets a line of its own with the same indent.

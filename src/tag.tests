@@ -21,6 +21,21 @@ test "an old value is replaced where it stands" {
   expect with_width("<img width=>") == `<img width="8">`
 }
 
+test "an old value is still replaced beside text, or before a typo" {
+  (before, after) = each(
+    ("class=a data-zoom hidden alt ", " ismap"),
+    ("src=a.jpg ", " alt=Full view"),
+    ("src=a.jpg ", " alt='Ann's'"),
+    ("alt='a'", "/"),
+  )
+
+  expect with_width("<img {before}width='3'{after}>") == "<img {before}width=\"8\"{after}>"
+  expect with_width("<img {before}width=3 {after}>") == "<img {before}width=\"8\" {after}>"
+  expect with_width(`<img alt=Full view width="3">`) == `<img alt=Full view width="8">`
+  expect with_attribute(`<img sizes="(width >= 9px) 9px">`, :sizes, "8px")
+    == `<img sizes="8px">`.bytes
+}
+
 test "a value that's already right keeps its spelling" {
   expect with_width("<img WIDTH = 8>") == "<img WIDTH = 8>"
 }
@@ -52,6 +67,7 @@ test "nor is a measurement in text with a stray quote, or the next tag's own wid
   text = each(
     `alt='Ann's print, width=40 cm'`,
     `alt="A 12" width=30 cm print"`,
+    `alt="12" width`,
     `alt="Dawn><video src="v.mp4" width="640"`,
     `alt="Dawn" <video width="640"`,
   )
@@ -64,6 +80,7 @@ test "an old value that has run on into her text isn't overwritten" {
     `width="400><figcaption>Dawn</figcaption><img src="b.jpg"`,
     `width="400><!-- a 12" print --`,
     `width="400 alt="Dawn"`,
+    `height="300 alt="Width of the bay"`,
     `width= alt="Dawn"`,
     `width= alt=Dawn`,
     `width=400<figcaption`,

@@ -22,13 +22,6 @@ proof fn first_is_read(tag: [u8], starts: [Size], attribute: Attribute, position
   reading.first_value_of_joined(list[..position], list[position..], attribute.name)
 }
 
-proof fn slot_is_read(tag: [u8], starts: [Size], attribute: Attribute, slot: Slot) {
-  require are_all_starts(tag, starts), is_slot(tag, starts, attribute, slot)
-  claim if slot.value is some(had) { value_in(tag, attribute) == had }
-
-  if slot.value is not none { first_is_read(tag, starts, attribute, slot.position) }
-}
-
 proof fn slot_is_filled(
   tag: [u8],
   starts: [Size],
@@ -55,9 +48,9 @@ proof fn slot_is_filled(
   before = reading.attributes_at(tag, earlier)
   after = reading.read_from(tag, slot.end)
   added = [reading.Attribute { name, value, text }]
-  removed = if slot.value is none { [] } else { [reading.attribute_at(tag, slot.start)] }
+  removed = if slot.start == slot.end { [] } else { [reading.attribute_at(tag, slot.start)] }
   reading.split(tag, earlier)
-  if slot.value is not none { prove tag[slot.start].lower_ascii() == name[0] }
+  if slot.start != slot.end { prove tag[slot.start].lower_ascii() == name[0] }
 
   prove reading.attributes(tag) == before + removed + after.attributes and after.rest == ">"
   reading.splice(tag, earlier, slot.start, slot.end, slot.separator, name, value, changed)
