@@ -35,6 +35,11 @@ test "any other difference in the name makes another picture" {
   expect not is_one_picture("2024/a-1600.jpg,1600,1067", "2025/a-800.jpg,800,533")
 }
 
+test "a camera's number isn't a size, even if it's the file's own width" {
+  expect not is_one_picture("IMG_4032.jpg,4032,3024", "IMG_1600.jpg,1600,1200")
+  expect is_one_picture("IMG_1600.jpg,1600,1200", "IMG_1600-800.jpg,800,600")
+}
+
 test "a dot in a folder's name doesn't begin a format" {
   expect is_one_picture("v1.2/a,1600,1067", "v1.2/a-800,800,533")
   expect not is_one_picture("v1.2/a,1600,1067", "v1-800.2/a,800,533")
