@@ -40,6 +40,42 @@ test "a camera's number isn't a size, even if it's the file's own width" {
   expect is_one_picture("IMG_1600.jpg,1600,1200", "IMG_1600-800.jpg,800,600")
 }
 
+table Camera | prefix: Str {
+  phone      | "IMG_"
+  nikon      | "trips/DSC_"
+  adobe_rgb  | "_MG_"
+  initials   | "v1.2/AKB_"
+  lowercased | "img/dsc_"
+  hyphenated | "img-"
+  dated      | "2026-06-01-oslo_IMG_"
+}
+
+// Numbers and sizes come from the same few, so that they often coincide.
+table Figure | value: Int {
+  small      | 1200
+  medium     | 1600
+  large      | 2400
+}
+
+data Shot { number: Figure, long_edge: Figure, is_upright: Bool, is_size_in_name: Bool }
+
+fn row_of(camera: Camera, shot: Shot) -> Text {
+  (long, short) = (shot.long_edge.value, shot.long_edge.value * 3 / 4)
+  (width, height) = if shot.is_upright { (short, long) } else { (long, short) }
+  size = if shot.is_size_in_name { "_{long}" } else { "" }
+  "{camera.prefix}{shot.number.value}{size}.jpg,{width},{height}"
+}
+
+test "a camera's files are one picture just if they have one number" (
+  camera: Camera,
+  first: Shot,
+  second: Shot,
+) {
+  (one, other) = (row_of(camera, first), row_of(camera, second))
+  if one.cut(',').0 == other.cut(',').0 { return }
+  expect is_one_picture(one, other) == (first.number == second.number)
+}
+
 test "a dot in a folder's name doesn't begin a format" {
   expect is_one_picture("v1.2/a,1600,1067", "v1.2/a-800,800,533")
   expect not is_one_picture("v1.2/a,1600,1067", "v1-800.2/a,800,533")
