@@ -7,10 +7,10 @@
   since it can't be told from a stale value that an earlier run wrote. A display size belongs in CSS.
 - **How is a tighter crop with the same proportions recognized?** Dimensions can't show it. It needs
   a name of its own, or its own label in the file list.
-- **Should a camera's number ever count as a size?** It does if it happens to be the file's own width
-  or long edge. So `IMG_4032.jpg` at 4032 by 3024 and `IMG_1600.jpg` at 1600 by 1200 are taken for one
-  picture, against rule 1. Their names can't be told from `harbor_4032.jpg` and `harbor_1600.jpg`, so
-  they need labels.
+- **Can a bare number at the end of a name be trusted as a size?** It is if it's the file's own width or
+  long edge, and the name isn't a camera's. So a year or a sequence number can still be mistaken:
+  `regatta-2000.jpg`, 2000 wide, is offered for a wider `regatta.jpg` of its shape, against rule 1.
+  Asking for `-2000w` or a label would end that, and would cost `harbor-800.jpg` its place in a ladder.
 
 ## Rules that must always hold
 1. A visitor never gets another picture, or another crop, in place of the one that I chose.

@@ -124,6 +124,8 @@ fn picture_of(path: Str, row: Row) -> Picture {
 // Only a number that is the file's own size counts as a size. Any other may be what tells two
 // photographs apart, as in IMG_4021 and IMG_4022. Exports are often named for their long edge.
 fn without_size(stem: Str, width: Pixels, height: Pixels) -> Str {
+  if ends_in_camera_number(stem) { return stem }
+
   long_edge = max(width, height)
   sizes: List<Text> = [
     "{width}",
@@ -142,4 +144,19 @@ fn without_size(stem: Str, width: Pixels, height: Pixels) -> Str {
   }
 
   stem
+}
+
+// A camera names a file with three characters, an underscore and four digits. The three may be the
+// owner's initials, and the usual ones are still recognized after a file has been renamed.
+fn ends_in_camera_number(stem: Str) -> Bool {
+  name = stem.cut_last('/').1 else stem
+  ending = name.bytes.last_items(8)
+  if ending.size < 8 or ending[3] is not '_' | '-' or ending[4..].parse_digits(10) is none {
+    return false
+  }
+
+  prefix = ending[..3]
+  if name.size > 8 { return prefix == "IMG" or prefix == "DSC" }
+  has_initials = ending[3] == '_' and prefix.all(byte => byte is 'A'..='Z' | '_')
+  has_initials or prefix.equals_no_case_ascii("img") or prefix.equals_no_case_ascii("dsc")
 }

@@ -40,6 +40,12 @@ test "a camera's number isn't a size, even if it's the file's own width" {
   expect is_one_picture("IMG_1600.jpg,1600,1200", "IMG_1600-800.jpg,800,600")
 }
 
+test "a name that only resembles a camera's still ends in its size" {
+  name = each("sea_1600", "hero_img_1600", "OSLO_1600", "001_1600", "NYC-1600", "NYC_1600w")
+  expect is_one_picture("{name.replace("1600", "2400")}.jpg,2400,1800", "{name}.jpg,1600,1200")
+  expect is_one_picture("IMG.jpg,2400,1800", "IMG_800.jpg,800,600")
+}
+
 table Camera | prefix: Str {
   phone      | "IMG_"
   nikon      | "trips/DSC_"
