@@ -105,7 +105,7 @@ test "a label joins files or parts them, whatever their names" {
 }
 
 test "an empty row is skipped, and a blank label joins nothing" {
-  label = each("", " ", `""`, `" "`)
+  label = each("", " ", `""`, `" "`, "\u{a0}", " \u{3000} ", "\u{200b}")
   catalog = parse("path,width,height,bytes,picture\na,4,2,9,{label}\n,,,,\nb,2,1,1,{label}\n")
   expect catalog.by_picture.size == 2
 }
