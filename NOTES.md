@@ -51,4 +51,4 @@
 - A mistake in a list, such as a repeated row, stops the run before any page is changed. A page that
   fails doesn't stop the others. A page that needs no change isn't rewritten.
 - The lists are UTF-8, and may be separated by commas, semicolons or tabs. Other columns are ignored.
-  Widths and heights are from 1 to 1,000,000.
+  Widths and heights are from 1 to 1,000,000. A label of only invisible characters is no label.

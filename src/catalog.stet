@@ -1,5 +1,6 @@
 // The file list: which files the photographer has exported, and which picture each one shows.
 import csv
+import unicode
 import ./sheet
 
 // A width or a height. The limit is far beyond any picture or screen, and keeps the products that
@@ -69,8 +70,8 @@ pub fn parse(text: Str) -> Catalog { of_rows(sheet.rows<Row>(text, optional: ["p
 spec fn is_from(row: Row, version: Version) -> Bool {
   (version.width, version.height, version.bytes) == (row.width, row.height, row.bytes)
     and match version.picture.name {
-      :labeled(label) => row.picture == label
-      :from_path(_) => row.picture is none
+      :labeled(label) => row.picture == label and is_visible(label)
+      :from_path(_) => not (row.picture is some(label) and is_visible(label))
     }
 }
 
@@ -112,13 +113,18 @@ fn picture_of(path: Str, row: Row) -> Picture {
     else => (path, "")
   }
 
-  name: PictureName = if row.picture is some(label) {
+  name: PictureName = if row.picture is some(label) and is_visible(label) {
     :labeled(label)
   } else {
     :from_path(without_size(stem, row.width, row.height))
   }
 
   Picture { name, format: if format == "jpeg" { "jpg" } else { format } }
+}
+
+// A cell that looks empty may hold a no-break space.
+fn is_visible(label: Str) -> Bool {
+  not unicode.trim_where(label, c => c.is_space() or unicode.is_default_ignorable(c)).is_empty()
 }
 
 // Only a number that is the file's own size counts as a size. Any other may be what tells two
