@@ -84,3 +84,10 @@ test "what's hidden takes no room" {
   expect placed(page).map(place => (place.top, place.is_shown)) == [(0, false), (0, true)]
   expect tops("<details open><img></details><img>") == [0, 800]
 }
+
+test "a hidden picture still has the width of its own container" {
+  expect widths("<div class=grid><figure><img><dialog><main><img></dialog><img>") == [300, 600, 300]
+  expect widths("<div class=grid hidden><img></div><details><p class=small><img>") == [300, 150]
+  expect placed("<dialog class=small><img></dialog><dialog><img>").map(place => place.is_contained)
+    == [true, false]
+}
