@@ -91,3 +91,35 @@ test "a hidden picture still has the width of its own container" {
   expect placed("<dialog class=small><img></dialog><dialog><img>").map(place => place.is_contained)
     == [true, false]
 }
+
+table Wrapper | name: Str  | class: Str | width: Int? | columns: Int {
+  plain       | "div"      | ""         | none        | 1
+  link        | "span"     | ""         | none        | 1
+  article     | "main"     | ""         | 600         | 1
+  grid        | "div"      | "grid"     | 900         | 3
+  small       | "span"     | "small"    | 150         | 1
+  dialog      | "dialog"   | "small"    | 150         | 1
+  spare       | "template" | ""         | none        | 1
+}
+
+type Step = enter(Wrapper, is_hidden: Bool) | leave | picture
+
+test "each picture has the width of its nearest container, whatever is hidden" (steps: List<Step>) {
+  var page = "", around = List<Wrapper>(), expected = List<(Int, Bool)>()
+  for step in steps {
+    match step {
+      :enter(wrapper, is_hidden) => {
+        page.add("<{wrapper.name} class='{wrapper.class}' {if is_hidden { "hidden" } else { "" }}>")
+        around.push(wrapper)
+      }
+      :leave => if around.pop() is some(wrapper) { page.add("</{wrapper.name}>") }
+      :picture => {
+        page.add("<img>")
+        width = around.filter_map(wrapper => (try wrapper.width) / wrapper.columns).last()
+        expected.push((width else 1500, width is not none))
+      }
+    }
+  }
+
+  expect placed(page).map(place => (Int(place.width), place.is_contained)) == expected
+}
