@@ -100,7 +100,8 @@ fn Area.add_text(edit self, characters: Size) {
   @line_width = width - wraps * @width
 }
 
-// What has to be done when an element closes.
+// What has to be done when an element closes. A hidden element has an area too, which takes no
+// room, but gives its pictures the width that they'll have when they're shown.
 type Role = hidden | area | block | in_line
 
 type Layout {
@@ -129,30 +130,43 @@ fn Layout.open(edit self, element: html.Tag, listed: Container?) {
   @roles.push(role)
   match role {
     :area => {
-      inner = Area {
-        container: listed else Container { width: @area.container.column_width() },
-        width: @room_for(listed),
-        is_contained: true,
-        line_top: @area.start_cell(),
-      }
-
-      @outer_areas.push(replace(edit @area, inner))
+      top = @area.start_cell()
+      @enter_area(listed, top)
     }
+    :hidden => @enter_area(listed, @area.line_top)
     :block => @area.end_line()
-    :hidden | :in_line => {}
+    :in_line => {}
   }
 }
 
 fn Layout.close(edit self) {
   match @roles.pop() else panic("only an open element is closed") {
     :area => {
-      bottom = @area.bottom()
-      @area = @outer_areas.pop() else panic("an element's area is inside another")
+      bottom = @leave_area()
       @area.end_cell(bottom)
     }
+    :hidden => _ = @leave_area()
     :block => @area.end_line()
-    :hidden | :in_line => {}
+    :in_line => {}
   }
+}
+
+fn Layout.enter_area(edit self, listed: Container?, top: Int) {
+  inner = Area {
+    container: listed else Container { width: @area.container.column_width() },
+    width: @room_for(listed),
+    is_contained: @area.is_contained or listed is not none,
+    line_top: top,
+  }
+
+  @outer_areas.push(replace(edit @area, inner))
+}
+
+// Returns the bottom of the area that's left.
+fn Layout.leave_area(edit self) -> Int {
+  bottom = @area.bottom()
+  @area = @outer_areas.pop() else panic("an element's area is inside another")
+  bottom
 }
 
 fn Layout.add_text(edit self, characters: Size) {
