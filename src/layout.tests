@@ -46,6 +46,23 @@ test "pictures share a line until it's full or a block ends it" {
   expect tops("<main>{small}<br>{small}<figure>{small}</figure>{small}") == [0, 100, 200, 300]
 }
 
+test "listed links and table cells share a line, as pictures do" {
+  expect tops("<main>{"<a class=small><img></a>".repeat(5)}") == [0, 0, 0, 0, 100]
+  expect tops("<main><table>{"<tr><td class=small><img><td class=small><img>".repeat(2)}")
+    == [0, 0, 100, 100]
+}
+
+test "a body that's a grid is one even if its tag is left out" {
+  places = placed("<html><meta><img><img><img>", "container,width,columns\nbody,600,2")
+  expect places.map(place => (place.top, Int(place.width))) == [(0, 300), (0, 300), (200, 300)]
+}
+
+test "what a browser shows only in place of a video, or in a box that scrolls, takes no room" {
+  name = each("video", "audio", "canvas", "textarea", "noembed", "noframes", "datalist")
+  expect tops("<{name}>{"word ".repeat(999)}</{name}><p><img>") == [0]
+  expect placed("<video><img></video><img>").map(place => place.is_shown) == [false, true]
+}
+
 test "a grid's children fill its rows" {
   cell = each("<img>", "<a><img></a>", "<li><img>")
   page = "<ul class=grid>{cell.repeat(4)}</ul><img>"
