@@ -140,3 +140,28 @@ test "each picture has the width of its nearest container, whatever is hidden" (
 
   expect placed(page).map(place => (Int(place.width), place.is_contained)) == expected
 }
+
+// Two ways to write what a browser lays out alike.
+table Alike | plain: Str              | longer: Str {
+  link      | "<img class=small>"     | "<a class=small><img></a>"
+  choice    | "<img class=small>"     | "<picture class=small><source><img></picture>"
+  wrapped   | "<img>"                 | "<a><span><img></span></a>"
+  fallback  | "<video></video>"       | "<video><p>Your browser can't play this.</p></video>"
+  scrolled  | "<textarea></textarea>" | "<textarea>Tell me about your wedding.</textarea>"
+  metadata  | ""                      | "<link><meta>"
+  words     | "some words "           | "some words "
+  line      | "<br>"                  | "<br>"
+  article   | "<main>"                | "<main>"
+  grid      | "<div class=grid>"      | "<div class=grid>"
+  end       | "</div>"                | "</div>"
+}
+
+test "pages that a browser lays out alike have their pictures in the same places" (
+  pieces: List<Alike>,
+  has_body_tag: Bool,
+) {
+  rows = "{listed}\n{each("", "body,800,", "body,800,2")}"
+  start = "<html><head><meta><title>Oslo</title></head>{if has_body_tag { "<body>" } else { "" }}"
+  expect placed(start + pieces.map(piece => piece.longer).join(""), rows)
+    == placed(pieces.map(piece => piece.plain).join(""), rows)
+}
