@@ -34,11 +34,13 @@
 - If several rows match an element, the most specific wins, and then the last, as in CSS. A row for
   `body` applies even if the page leaves out that tag.
 - Hidden pictures (`hidden`, an inline `display: none`, `<template>`, `<noscript>`, a closed `<dialog>`
-  or `<details>`) take no room, and nothing is lazy until after the first picture that's shown. Their
-  ladders and `sizes` follow their containers, hidden or not.
+  or `<details>`, a video's fallback) take no room, and nothing is lazy until after the first picture
+  that's shown. Their ladders and `sizes` follow their containers, hidden or not.
 - For the estimate, a container that's wider than the screen shrinks to it. Its pictures' ladders and
   `sizes` still follow its listed width.
-- Text is estimated at 8 pixels a character and 24 a line. Pictures share a line while they fit.
+- Text is estimated at 8 pixels a character and 24 a line. Pictures share a line while they fit, and
+  so do listed elements that aren't blocks, such as links and table cells. Players, drawings, frames and
+  text boxes take no room.
 - New attributes go after a tag's last one, or straight after `<img` if the tag has a typo such as a
   stray quote. A value that's already right keeps its spelling.
 - An old attribute that may really be her text is kept, and the new one goes straight after `<img`,

@@ -1,6 +1,7 @@
 // Estimates how far down a page each picture begins. It knows no style sheet, only the container
-// list, and it counts no margins or large type. So it tends to place pictures too high, which at
-// worst loads one early.
+// list, and it counts no margins or large type. So it tends to place pictures too high, which loads
+// one early. But what only a style sheet puts side by side is stacked, unless it's listed as a
+// grid.
 import html
 import html/appearance
 import ./catalog { Pixels }
@@ -75,12 +76,14 @@ fn Area.start_cell(edit self) -> Int {
   @line_top
 }
 
+fn Area.extend_line(edit self, bottom: Int) { @line_height = max(@line_height, bottom - @line_top) }
+
 fn Area.end_cell(edit self, bottom: Int) {
-  @line_height = max(@line_height, bottom - @line_top)
+  @extend_line(bottom)
   if @container.columns == 1 { @end_line() }
 }
 
-// Puts a picture beside what's on the line if it fits there, and returns its top.
+// Puts a box beside what's on the line if it fits there, and returns its top.
 fn Area.add_inline(edit self, width: Int, height: Int) -> Int {
   if @line_width > 0 and @line_width + width > @width { @end_line() }
   @line_width += width
@@ -102,7 +105,7 @@ fn Area.add_text(edit self, characters: Size) {
 
 // What has to be done when an element closes. A hidden element has an area too, which takes no
 // room, but gives its pictures the width that they'll have when they're shown.
-type Role = hidden | area | block | in_line
+type Role = hidden | area | area_in_line | block | in_line
 
 type Layout {
   screen_width: Pixels,
@@ -113,7 +116,7 @@ type Layout {
 
 // `body` is the container list's row for it, which applies even if the page leaves out that tag.
 fn Layout.new(screen_width: Pixels, body: Container?) -> Layout {
-  container = Container { width: body?.width else screen_width }
+  container = body else Container { width: screen_width }
   width = min(container.width, screen_width)
   area = Area { container, width, is_contained: body is not none, line_top: 0 }
   Layout { screen_width, area }
@@ -133,6 +136,10 @@ fn Layout.open(edit self, element: html.Tag, listed: Container?) {
       top = @area.start_cell()
       @enter_area(listed, top)
     }
+    :area_in_line => {
+      top = @area.add_inline(@room_for(listed), 0)
+      @enter_area(listed, top)
+    }
     :hidden => @enter_area(listed, @area.line_top)
     :block => @area.end_line()
     :in_line => {}
@@ -144,6 +151,10 @@ fn Layout.close(edit self) {
     :area => {
       bottom = @leave_area()
       @area.end_cell(bottom)
+    }
+    :area_in_line => {
+      bottom = @leave_area()
+      @area.extend_line(bottom)
     }
     :hidden => _ = @leave_area()
     :block => @area.end_line()
@@ -193,18 +204,27 @@ fn Layout.is_grid(self) -> Bool { @area.container.columns > 1 }
 
 fn Layout.role_of(self, element: html.Tag, listed: Container?) -> Role {
   if @is_hidden() or takes_no_room(element) { return :hidden }
-  if element.name == "br" {
-    return if @is_grid() { :in_line } else { :block }
+  if @is_grid() {
+    return if element.name is "br" | "html" | "head" { :in_line } else { :area }
   }
 
-  if @is_grid() or (listed is not none and element.name != "img") { return :area }
-  if outline.is_block(element.name) { :block } else { :in_line }
+  if element.name == "br" { return :block }
+
+  has_area = listed is not none and element.name != "img"
+  if outline.is_block(element.name) {
+    if has_area { :area } else { :block }
+  } else {
+    if has_area { :area_in_line } else { :in_line }
+  }
 }
 
-// The text in a drawing or a menu isn't laid out in lines, so those are passed over too.
+// What's inside a drawing, a menu or a player isn't laid out in lines, so those are passed over
+// too.
 fn takes_no_room(element: html.Tag) -> Bool {
   match element.name {
-    "title" | "script" | "style" | "template" | "noscript" | "iframe" | "svg" | "select" => true
+    "base" | "link" | "meta" | "title" | "script" | "style" | "template" | "datalist" => true
+    "noscript" | "noembed" | "noframes" => true
+    "iframe" | "svg" | "canvas" | "video" | "audio" | "select" | "textarea" => true
     "dialog" | "details" if element.get("open") is none => true
     else => {
       style = appearance.read_style(element.get("style") else "", element.get("hidden"))
