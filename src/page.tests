@@ -74,6 +74,18 @@ test "addresses start from the page's folder, or from its first base element" {
   ) == ["../../img/harbor-400.jpg 400w"]
 }
 
+test "only a base element that a browser obeys moves addresses" {
+  inert = each(
+    "<template><base href=x/></template>",
+    "<template><template></template><p><base href=x/></template>",
+    "<svg><base href=x/></svg>",
+    "<base target=_blank>",
+  )
+
+  expect values(updated("{inert}<base href=img/><img src=harbor-400.jpg>"), "srcset")
+    == ["harbor-400.jpg 400w"]
+}
+
 test "pictures below the first screen load late" {
   harbor = "<img src=img/harbor.jpg>"
   expect values(updated("<main>{harbor.repeat(3)}"), "loading") == ["eager", "eager", "lazy"]
