@@ -8,9 +8,18 @@ import html/scan
 pub type Event = open(Element) | close | text(Size)
 
 // `start..end` is where the start tag is in the page's bytes.
-pub data Element { tag: html.Tag, start: Size, end: Size }
+pub data Element { tag: html.Tag, start: Size, end: Size, is_in_template: Bool }
 
 pub fn Element.is_image(self) -> Bool { @tag.name == "img" }
+
+// Returns the address that this gives the page as its base, if a browser would obey it.
+pub fn Element.base_href(self) -> Str? {
+  if @tag.name == "base" and not @tag.foreign and not @is_in_template {
+    @tag.get("href")
+  } else {
+    none
+  }
+}
 
 pub spec fn image_elements(events: [Event]) -> [Element] {
   last = events.last() else return []
@@ -31,7 +40,8 @@ pub fn events(page: [u8]) -> List<Event> {
           start += 1
         }
 
-        outline.open(Element { tag, start, end: tokens.position })
+        is_in_template = outline.innermost(["template"]) is not none
+        outline.open(Element { tag, start, end: tokens.position, is_in_template })
       }
       :end(name) => outline.close_named(name)
       :text(text) => outline.add_text(text)

@@ -166,9 +166,7 @@ fn find_images(page: [u8], events: [Event], path: Str, files: Catalog) -> List<I
   var line = 1, counted_to = 0
   for event in events {
     :open(element) = event else continue
-    if element.tag.name == "base"
-        and not has_base_element
-        and element.tag.get("href") is some(href) {
+    if not has_base_element and element.base_href() is some(href) {
       base = base.moved_to(href)
       has_base_element = true
     }
