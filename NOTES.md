@@ -11,6 +11,14 @@
   long edge, and the name isn't a camera's. So a year or a sequence number can still be mistaken:
   `regatta-2000.jpg`, 2000 wide, is offered for a wider `regatta.jpg` of its shape, against rule 1.
   Asking for `-2000w` or a label would end that, and would cost `harbor-800.jpg` its place in a ladder.
+- **Should a tag whose file isn't listed lose its old `srcset`?** It keeps it, and there's a warning. So
+  if she copies a finished tag and points `src` at a new picture, visitors still get the old one, against
+  rule 1, until the new one is listed. Removing it would also remove one that she wrote for another site.
+- **Should the widths in a `<source>` be checked?** They aren't, so they may differ from the file list.
+- **Is an empty `<img>`, a tracking pixel or a logo the page's first picture?** Any image tag that isn't
+  hidden is. The first photograph after it is then lazy, if it's estimated to begin below the first screen.
+- **Should a full address on her own site count as a listed file?** It doesn't, since nothing says what
+  the site's address is. With `<base href="https://…">`, every tag only gets `loading`, and a warning.
 
 ## Rules that must always hold
 1. A visitor never gets another picture, or another crop, in place of the one that I chose.
@@ -29,7 +37,7 @@
 - A picture with no smaller version still gets a `srcset`, of one file.
 - `sizes` is the container's width, or the named file's if that's less or there's no container.
 - A version's address is relative if `src` is, follows the page's `<base>`, and keeps the query or
-  fragment of `src`. Paths are matched with their case.
+  fragment of `src`. Paths are matched with their case, and with their accents encoded as they are.
 - `.jpg` and `.jpeg` are one format. Of two smaller versions with one width, the lighter is offered.
 - If several rows match an element, the most specific wins, and then the last, as in CSS. A row for
   `body` applies even if the page leaves out that tag.
