@@ -91,10 +91,7 @@ proof fn span_moves(a: [u8], start: Int, b: [u8], shift: Int) {
   if equals < a.size {
     first = run_end(a, equals + 1, :spaces)
     run_moves(a, equals + 1, b, equals + 1 + shift, :spaces)
-    if first < a.size {
-      run_moves(a, first + 1, b, first + 1 + shift, :quoted(a[first]))
-      run_moves(a, first, b, first + shift, :unquoted)
-    }
+    if first < a.size { run_moves(a, first, b, first + shift, :unquoted) }
   }
 }
 
@@ -138,13 +135,6 @@ proof fn attribute_stays(a: [u8], b: [u8], start: Int) {
   require 0 <= start < a.size, not awaits_value(a, start), ends_alike(a, b, span_at(a, start).end)
   claim span_at(b, start) == span_at(a, start)
   claim attribute_at(b, start) == attribute_at(a, start)
-
-  span = span_at(a, start)
-  run_stays(a, b, span.end, start + 1, :name)
-  if span.name_end < span.end {
-    equals = run_end(a, span.name_end, :spaces)
-    run_stays(a, b, span.end, equals + 1, :spaces)
-  }
 }
 
 // Only a tag's last attribute can await a value.
@@ -226,6 +216,8 @@ pub proof fn splice(
   end = stop(tag, starts)
   start = from + separator.size
   prove run_end(changed, end, :separators) == start
+
+  // So the new text can't become the value of the attribute before it.
   if starts.last() is some(last) { awaits_at_end(tag, last) }
   starts_stay(tag, changed, starts)
   split(changed, starts)
