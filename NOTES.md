@@ -1,24 +1,11 @@
 # Notes
 
 ## Open questions
-- **Should a ladder hold versions larger than the file in `src`?** The spec says "smaller versions",
-  so it doesn't. `src` names the largest version that a page may show.
-- **Should a hand-written `width`, `height`, `srcset`, `sizes` or `loading` survive?** It doesn't,
-  since it can't be told from a stale value that an earlier run wrote. A display size belongs in CSS.
-- **How is a tighter crop with the same proportions recognized?** Dimensions can't show it. It needs
-  a name of its own, or its own label in the file list.
-- **Can a bare number at the end of a name be trusted as a size?** It is if it's the file's own width or
-  long edge, and the name isn't a camera's. So a year or a sequence number can still be mistaken:
-  `regatta-2000.jpg`, 2000 wide, is offered for a wider `regatta.jpg` of its shape, against rule 1.
-  Asking for `-2000w` or a label would end that, and would cost `harbor-800.jpg` its place in a ladder.
 - **Should a tag whose file isn't listed lose its old `srcset`?** It keeps it, and there's a warning. So
   if she copies a finished tag and points `src` at a new picture, visitors still get the old one, against
   rule 1, until the new one is listed. Removing it would also remove one that she wrote for another site.
-- **Should the widths in a `<source>` be checked?** They aren't, so they may differ from the file list.
 - **Is an empty `<img>`, a tracking pixel or a logo the page's first picture?** Any image tag that isn't
   hidden is. The first photograph after it is then lazy, if it's estimated to begin below the first screen.
-- **Should a full address on her own site count as a listed file?** It doesn't, since nothing says what
-  the site's address is. With `<base href="https://…">`, every tag only gets `loading`, and a warning.
 
 ## Rules that must always hold
 1. A visitor never gets another picture, or another crop, in place of the one that I chose.
@@ -33,7 +20,16 @@
 ## Other rules
 - A tag whose file isn't listed, or is on another site, only gets `loading`, and a warning. Its own
   `width` and `height` say how much room it takes.
-- Only `<img>` tags are changed. A `<picture>`'s `<source>` tags are left as they were written.
+- Nothing larger than the file in `src` is offered.
+- A hand-written `width`, `height`, `srcset`, `sizes` or `loading` is replaced, like one that an earlier
+  run wrote.
+- A tighter crop of the same shape needs its own name or label.
+- A number at the end of a name is a size if it's the file's own width or long edge, and the name isn't
+  a camera's. So `regatta-2000.jpg`, 2000 wide, is a size of `regatta.jpg`, unless it has its own label.
+- Only `<img>` tags are changed. A `<picture>`'s `<source>` tags are left as they were written, and
+  their widths aren't checked.
+- A full address is taken to be on another site, even if the site is her own. With
+  `<base href="https://…">`, every tag only gets `loading`, and a warning.
 - A picture with no smaller version still gets a `srcset`, of one file.
 - `sizes` is the container's width, or the named file's if that's less or there's no container.
 - A version's address is relative if `src` is, follows the page's `<base>`, and keeps the query or
