@@ -36,6 +36,20 @@ test "an old value is still replaced beside text, or before a typo" {
     == `<img sizes="8px">`.bytes
 }
 
+test "in a tag with no typo, an old value is replaced however it ends and whatever it holds" {
+  value = each(
+    "a-800.jpg 800w,\n  a.jpg 1600w",
+    "data:image/gif;base64,R0lGOD==",
+    "a-800.jpg 1x, a.jpg?v= ",
+    "data:image/svg+xml,<svg/>",
+    "(calc(40em + 1px) > width) 9px",
+  )
+
+  src = each(`src="a.jpg"`, "src=a.jpg")
+  expect with_width("<img {src} width=\"{value}\" alt=\"Dawn\">")
+    == "<img {src} width=\"8\" alt=\"Dawn\">"
+}
+
 test "a value that's already right keeps its spelling" {
   expect with_width("<img WIDTH = 8>") == "<img WIDTH = 8>"
 }
@@ -79,7 +93,9 @@ test "an old value that has run on into her text isn't overwritten" {
   text = each(
     `width="400><figcaption>Dawn</figcaption><img src="b.jpg"`,
     `width="400><!-- a 12" print --`,
+    `width="400>A print, 12" `,
     `width="400 alt="Dawn"`,
+    `width="400 alt="`,
     `height="300 alt="Width of the bay"`,
     `width= alt="Dawn"`,
     `width= alt=Dawn`,
