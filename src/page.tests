@@ -311,6 +311,58 @@ test "wherever a tag has a typo, her words and all that follows keep their bytes
   }
 }
 
+// What follows draws a tag with no typo, whose old lists are made of pieces that may look like one.
+
+table Candidate | text: Str {
+  plain         | "img/harbor-800.jpg 800w"
+  empty_query   | "x.jpg?v="
+  padded        | "data:image/gif;base64,R0lGOD=="
+  drawing       | "data:image/svg+xml,<svg><g/></svg>"
+  bracketed     | "x(1).jpg 2x"
+}
+
+table Condition | text: Str {
+  plain         | "50vw"
+  range         | "(400px < width <= 900px) 50vw"
+  above         | "(width > 900px) 900px"
+  nested        | "(calc(40em + 1px) >= width) 100vw"
+}
+
+table Spacing | text: Str {
+  space       | " "
+  tab         | "\t"
+  line        | "\n  "
+  windows     | "\r\n"
+}
+
+table Neighbor | text: Str {
+  arrow        | `alt="a > b"`
+  equation     | `title='x ='`
+  inches       | `data-size='12"'`
+  flag         | "ismap"
+  custom_flag  | "nopin"
+}
+
+type Neighbors = List<Neighbor> where it.size <= 3
+
+test "a tag with no typo comes out the same, whatever its old values were" (
+  candidates: List<Candidate>,
+  conditions: List<Condition>,
+  spacing: Spacing,
+  before: Neighbors,
+  after: Neighbors,
+) {
+  quote = each(`"`, "'")
+  comma = ",{spacing.text}"
+  start = "<img src=\"img/harbor.jpg\"{before.map(each => spacing.text + each.text).join("")}"
+  end = "{after.map(each => spacing.text + each.text).join("")}>"
+  old_srcset = "srcset={quote}{candidates.map(each => each.text).join(comma)}{quote}"
+  old_sizes = "sizes={quote}{conditions.map(each => each.text).join(comma)}{quote}"
+  changed = updated("{start} {old_srcset} {old_sizes}{end}")
+  expect changed == updated("{start} srcset='x' sizes='x'{end}")
+  expect (changed.count("srcset="), changed.count("sizes=")) == (1, 1)
+}
+
 // What follows draws a whole portfolio. It knows what each file really shows, and works out the
 // page from that and the README, without reading a file's name or comparing its proportions.
 

@@ -32,6 +32,38 @@ spec fn is_unrelated(name: [u8]) -> Bool {
     and name != "loading"
 }
 
+// Whether a tag whose attributes begin at `starts` has no typo, and every value in quotes. Her own
+// attributes may hold anything.
+spec fn is_tidy(tag: [u8], starts: [Size]) -> Bool {
+  every start in starts { start < tag.size and is_tidy_at(tag, start) }
+}
+
+spec fn is_tidy_at(tag: [u8], start: Int) -> Bool {
+  require 0 <= start < tag.size
+
+  span = reading.span_at(tag, start)
+  found = reading.attribute_at(tag, start)
+  is_quoted = span.value_end < span.end
+  is_lone_name = span.name_end == span.end and start > 0 and reading.is_space(tag[start - 1])
+  (is_quoted or is_lone_name)
+    and (every byte in tag[start..span.name_end] { byte is not '"' | '\'' | '<' | '=' })
+    and (is_unrelated(found.name) or not shows_missing_quote(found.value))
+}
+
+// Whether a value holds the end of its tag, or ends with the next attribute's name and =. Only a
+// media query, in its parentheses, and a drawing have a > of their own.
+spec fn shows_missing_quote(value: [u8]) -> Bool {
+  any at, byte in value {
+    is_tag_end = byte == '>'
+      and value[..at].count(each => each == '(') <= value[..at].count(each => each == ')')
+      and not value.contains("image/svg")
+    is_before_name = reading.is_space(byte)
+      and value[value.size - 1] == '='
+      and every inner in at + 1..value.size - 1 { value[inner] is 'a'..='z' | 'A'..='Z' | '-' }
+    is_tag_end or is_before_name
+  }
+}
+
 // Where an attribute goes: in place of the bytes `start..end`, which may be none, and after
 // `separator` and `position` other attributes.
 data Slot { position: Size, start: Size, end: Size, separator: [u8] = [] }
@@ -55,6 +87,11 @@ pub fn with_attribute(tag: [u8], attribute: Attribute, value: Value) -> List<u8>
 
   // A value that's already right keeps its spelling.
   claim if value_in(tag, attribute) == value.bytes { result == tag }
+
+  // In a tidy tag, an old value is never left behind the new one.
+  claim if is_tidy(tag, attribute_starts(tag)) and not (value_in(tag, attribute) else []).is_empty() {
+    reading.attributes(result).size == reading.attributes(tag).size
+  }
 
   starts = attribute_starts(tag)
   if old_value(tag, starts, attribute) == value.bytes { return copy tag }
