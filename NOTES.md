@@ -16,6 +16,7 @@
 5. A ladder has no near duplicates, and leaves out no size that would be useful.
 6. A page is never left half written, and a dry run writes nothing.
 7. Running it again changes nothing.
+8. In a tag with no typo and every value in quotes, an old value is never left behind a new one.
 
 ## Other rules
 - A tag whose file isn't listed, or is on another site, only gets `loading`, and a warning. Its own
@@ -50,6 +51,8 @@
 - An old attribute that may really be her text is kept, and the new one goes straight after `<img`,
   where a browser reads it first. That's one whose value has run on (`width="400>`, `width= alt=Dawn`),
   one after a typo, or an unquoted one among loose words (`alt=Full width view`).
+- In a tag with no other typo, a quoted value has only run on if it ends with a space, a name and `=`,
+  or has a `>` that's neither in parentheses nor in an SVG's `data:` address.
 - There's a warning when a `width` or `height` is replaced, when a picture is in no listed container,
   and when `src` is narrower than its container although a larger version is listed.
 - A page may be in UTF-8 or a one-byte encoding such as Latin-1, though a `src` is only matched as

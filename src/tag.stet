@@ -39,6 +39,8 @@ spec fn is_tidy(tag: [u8], starts: [Size]) -> Bool {
 }
 
 spec fn is_tidy_at(tag: [u8], start: Int) -> Bool {
+  opaque
+
   require 0 <= start < tag.size
 
   span = reading.span_at(tag, start)
@@ -53,6 +55,8 @@ spec fn is_tidy_at(tag: [u8], start: Int) -> Bool {
 // Whether a value holds the end of its tag, or ends with the next attribute's name and =. Only a
 // media query, in its parentheses, and a drawing have a > of their own.
 spec fn shows_missing_quote(value: [u8]) -> Bool {
+  opaque
+
   any at, byte in value {
     is_tag_end = byte == '>'
       and value[..at].count(each => each == '(') <= value[..at].count(each => each == ')')
@@ -89,7 +93,8 @@ pub fn with_attribute(tag: [u8], attribute: Attribute, value: Value) -> List<u8>
   claim if value_in(tag, attribute) == value.bytes { result == tag }
 
   // In a tidy tag, an old value is never left behind the new one.
-  claim if is_tidy(tag, attribute_starts(tag)) and not (value_in(tag, attribute) else []).is_empty() {
+  claim if is_tidy(tag, attribute_starts(tag))
+      and not (value_in(tag, attribute) else []).is_empty() {
     reading.attributes(result).size == reading.attributes(tag).size
   }
 
@@ -160,31 +165,52 @@ spec fn is_slot(tag: [u8], starts: [Size], attribute: Attribute, slot: Slot) -> 
     }
 }
 
+// Of a repeated attribute, this finds the one that a browser reads.
+fn position_of(tag: [u8], starts: [Size], attribute: Attribute) -> Size? {
+  proved require are_all_starts(tag, starts)
+  claim every start in starts[..result else starts.size] {
+    reading.attribute_at(tag, start).name != attribute.name.bytes
+  }
+
+  claim if result is some(position) {
+    position < starts.size
+      and reading.attribute_at(tag, starts[position]).name == attribute.name.bytes
+      and value_in(tag, attribute) == reading.attribute_at(tag, starts[position]).value
+  } else {
+    value_in(tag, attribute) is none
+  }
+
+  found = starts.find_where(start => is_named(tag, start, attribute))
+  proof first_is_read(tag, starts, attribute, found else starts.size)
+  found
+}
+
 fn old_value(tag: [u8], starts: [Size], attribute: Attribute) -> [u8]? {
   proved require are_all_starts(tag, starts)
   claim result == value_in(tag, attribute)
 
-  found = starts.find_where(start => is_named(tag, start, attribute))
-  proof first_is_read(tag, starts, attribute, found else starts.size)
-  had = parts_at(tag, starts[try found])
+  had = parts_at(tag, starts[try position_of(tag, starts, attribute)])
   tag[had.value_start..had.value_end]
 }
 
 fn slot_for(tag: [u8], starts: [Size], attribute: Attribute) -> Slot {
   proved require are_all_starts(tag, starts)
   claim is_slot(tag, starts, attribute, result)
+  claim if is_tidy(tag, starts) and not (value_in(tag, attribute) else []).is_empty() {
+    result.start < result.end
+  }
 
   // An old attribute that may be her text stays, and a browser reads the new one as it comes first.
   first = Slot { position: 0, start: tag_name_end, end: tag_name_end, separator: " " }
-  if starts.find_where(start => is_named(tag, start, attribute)) is some(position) {
+  if position_of(tag, starts, attribute) is some(position) {
+    if may_be_text(tag, starts, position) { return first }
     start = starts[position]
-    if has_run_on(tag, start) or may_be_spilled(tag, starts, position) { return first }
     return Slot { position, start, end: parts_at(tag, start).end }
   }
 
   // After a typo such as a stray quote, the end of the last attribute may be in the middle of her
   // text. The place after the tag's name is always safe.
-  if starts.last() is some(last) and starts.all(start => is_well_formed(tag, start)) {
+  if starts.last() is some(last) and not has_typo(tag, starts) {
     at = parts_at(tag, last).end
     return Slot {
       position: starts.size,
@@ -197,21 +223,61 @@ fn slot_for(tag: [u8], starts: [Size], attribute: Attribute) -> Slot {
   first
 }
 
+// Whether one of the program's attributes may really be her text, or hold some of it.
+fn may_be_text(tag: [u8], starts: [Size], position: Size) -> Bool {
+  proved require are_all_starts(tag, starts), position < starts.size
+
+  spec found = reading.attribute_at(tag, starts[position])
+  claim if is_tidy(tag, starts) and not is_unrelated(found.name) and not found.value.is_empty() {
+    not result
+  }
+
+  has_run_on(tag, starts[position], has_typo(tag, starts)) or may_be_spilled(tag, starts, position)
+}
+
 // Whether a value seems to have taken in what follows it, as in `width= alt=Dawn`, or in
 // `width="400>`, which goes on to the next quote in the page.
-fn has_run_on(tag: [u8], start: Size) -> Bool {
+fn has_run_on(tag: [u8], start: Size, is_near_typo: Bool) -> Bool {
   parts = parts_at(tag, start)
   value = tag[parts.value_start..parts.value_end]
   if not parts.is_quoted() { return value.has('=') or value.has('<') }
+  if is_near_typo { return value.trim_end().ends_with("=") or has_tag_end(value) }
 
-  // A media query has its > in parentheses.
-  value.trim_end().ends_with("=") or value.split(')').any(piece => piece.cut('(').0.has('>'))
+  // A missing quote nearly always leaves a stray one further on. Without that it takes more to be
+  // suspicious, since an address may end in =, and a drawing's may hold markup.
+  ends_in_name(value) or (has_tag_end(value) and not value.contains("image/svg"))
+}
+
+// A media query has its > in parentheses.
+fn has_tag_end(value: [u8]) -> Bool {
+  claim if result and not value.contains("image/svg") { shows_missing_quote(value) }
+
+  var depth = 0
+  for at, byte in value {
+    invariant depth
+      == value[..at].count(each => each == '(') - value[..at].count(each => each == ')')
+
+    if byte == '>' and depth <= 0 { return true }
+    if byte == '(' { depth += 1 }
+    if byte == ')' { depth -= 1 }
+  }
+
+  false
+}
+
+// Whether `value` ends the way `400 alt=` does.
+fn ends_in_name(value: [u8]) -> Bool {
+  claim if result { shows_missing_quote(value) }
+
+  rest = value.strip_suffix("=") else return false
+  before = rest.find_last_where(byte => not byte.is_letter() and byte != '-') else return false
+  is_html_space(rest[before])
 }
 
 // Whether what a browser takes for an attribute may be part of some text before it, as `width` is
 // in `alt='Ann's width chart'` and in `alt=Full width view`.
 fn may_be_spilled(tag: [u8], starts: [Size], position: Size) -> Bool {
-  if not starts[..position].all(start => is_well_formed(tag, start)) { return true }
+  if has_typo(tag, starts[..position]) { return true }
   if parts_at(tag, starts[position]).is_quoted() { return false }
 
   text_at = starts[..position].find_where(start => may_hold_words(tag, start)) else return false
@@ -221,7 +287,11 @@ fn may_be_spilled(tag: [u8], starts: [Size], position: Size) -> Bool {
 fn may_hold_words(tag: [u8], start: Size) -> Bool {
   is_technical =
     name_at(tag, start) == "src" or Attribute.from_name(name_at(tag, start)) is not none
-  if is_technical { has_run_on(tag, start) } else { not parts_at(tag, start).is_bare() }
+  if is_technical {
+    has_run_on(tag, start, is_near_typo: true)
+  } else {
+    not parts_at(tag, start).is_bare()
+  }
 }
 
 // Whether this is a bare name, other than those that an image tag may really have.
@@ -298,8 +368,13 @@ fn is_quote(byte: u8) -> Bool { byte is '"' | '\'' }
 
 fn is_html_space(byte: u8) -> Bool { byte is ' ' | '\t' | '\n' | '\r' | 0x0c }
 
+fn has_typo(tag: [u8], starts: [Size]) -> Bool {
+  not starts.all(start => is_well_formed(tag, start))
+}
+
 fn is_well_formed(tag: [u8], start: Size) -> Bool {
   claim if result { not reading.awaits_value(tag, start) }
+  claim if is_tidy_at(tag, start) { result }
 
   // Whatever was put after a bare `alt=` would become its value.
   parts = parts_at(tag, start)

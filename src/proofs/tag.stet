@@ -43,6 +43,9 @@ proof fn slot_is_filled(
   }
 
   claim unrelated(changed) == unrelated(tag)
+  claim if slot.start < slot.end {
+    reading.attributes(changed).size == reading.attributes(tag).size
+  }
 
   earlier = starts[..slot.position]
   before = reading.attributes_at(tag, earlier)
