@@ -93,6 +93,12 @@ test "pictures below the first screen load late" {
     == ["eager", "lazy"]
 }
 
+test "an empty tag or a counter's pixel isn't the first picture" {
+  start = `<main><img id="zoom"><img src="https://example.org/count.gif" width="1" height="1">`
+  page = "{start}<p>{"word ".repeat(2000)}</p>{"<img src=img/harbor.jpg>".repeat(2)}"
+  expect values(updated(page), "loading") == ["eager", "eager", "eager", "lazy"]
+}
+
 test "a picture that isn't listed only has its loading set, and takes the room that it declares" {
   src = each("src=x.jpg", "src=../x.jpg", "src=//x.example/img/harbor.jpg", "src=''", "alt=x")
   expect updated("<img {src} width=1440 height=900 loading=lazy><br><img {src}>")
