@@ -9,6 +9,9 @@ const file_list = """
   img/harbor-400.jpg,400,267,30000
   img/harbor-300.jpg,300,300,20000
   "img/a, b.png",900,1350,50000
+  spacer.gif,1,1,43
+  rule.gif,900,1,60
+  logo.png,200,50,3000
   """
 
 fn test_site() -> Site {
@@ -120,6 +123,39 @@ test "a page in Latin-1 keeps its bytes" {
   before = concat([[0xe9], "<img alt='", [0xe9], "'"])
   expect updated_bytes(concat([before, ">", [0xff]]))
     == concat([before, " loading=\"eager\">", [0xff]])
+}
+
+// `is_picture` is whether a visitor would see a picture there.
+table Sight   | text: Str                                      | is_picture: Bool {
+  photograph  | "<img src=img/harbor.jpg>"                     | true
+  shrunk      | "<img src=img/harbor.jpg width=1 height=1>"    | true
+  logo        | "<img src=logo.png>"                           | true
+  rule        | "<img src=rule.gif>"                           | true
+  unlisted    | "<img src=x.jpg>"                              | true
+  narrow      | "<img src=x.jpg width=1>"                      | true
+  two_high    | "<img src=x.jpg width=1 height=2>"             | true
+  two_wide    | "<img src=//x.example/x.jpg width=2 height=0>" | true
+  share       | "<img src=x.jpg width=1% height=1%>"           | true
+  placeholder | "<img src='data:image/gif;base64,R0lGOD'>"     | true
+  empty       | "<img id=zoom>"                                | false
+  blank       | "<img src=' ' width=900 height=600>"           | false
+  spacer      | "<img src=spacer.gif width=900 height=600>"    | false
+  counter     | "<img src=//x.example/c.gif width=1 height=1>" | false
+  closed_up   | "<img src=c.gif height=0 width=1/>"            | false
+  with_units  | "<img src=../c.gif width=' 0px' height=1PX>"   | false
+  hidden      | "<img src=img/harbor.jpg hidden>"              | false
+}
+
+test "below the first screen, just the tags after the first real picture load late" (
+  sights: List<Sight>,
+) {
+  page = updated("<main><p>{"word ".repeat(1000)}</p>{sights.map(sight => sight.text).join("")}")
+  first = sights.find_where(sight => sight.is_picture) else sights.size
+  for at, value in values(page, "loading") {
+    expect value == if at <= first { "eager" } else { "lazy" }
+  }
+
+  expect updated(page) == page
 }
 
 // In each piece, § stands where new attributes belong.
