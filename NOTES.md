@@ -4,15 +4,13 @@
 - **Should a tag whose file isn't listed lose its old `srcset`?** It keeps it, and there's a warning. So
   if she copies a finished tag and points `src` at a new picture, visitors still get the old one, against
   rule 1, until the new one is listed. Removing it would also remove one that she wrote for another site.
-- **Is an empty `<img>`, a tracking pixel or a logo the page's first picture?** Any image tag that isn't
-  hidden is. The first photograph after it is then lazy, if it's estimated to begin below the first screen.
 
 ## Rules that must always hold
 1. A visitor never gets another picture, or another crop, in place of the one that I chose.
 2. Every width that's written on my page is the one that my file list gives for that file.
 3. My captions, alternative text, other attributes and all the rest of the page keep their bytes.
-4. A page's first picture always loads immediately, and so does any that's estimated to begin on the
-   first screen.
+4. A page's first real picture always loads immediately, and so does any that's estimated to begin on
+   the first screen.
 5. A ladder has no near duplicates, and leaves out no size that would be useful.
 6. A page is never left half written, and a dry run writes nothing.
 7. Running it again changes nothing.
@@ -39,8 +37,11 @@
 - If several rows match an element, the most specific wins, and then the last, as in CSS. A row for
   `body` applies even if the page leaves out that tag.
 - Hidden pictures (`hidden`, an inline `display: none`, `<template>`, `<noscript>`, a closed `<dialog>`
-  or `<details>`, a video's fallback) take no room, and nothing is lazy until after the first picture
-  that's shown. Their ladders and `sizes` follow their containers, hidden or not.
+  or `<details>`, a video's fallback) take no room. Their ladders and `sizes` follow their containers,
+  hidden or not.
+- Nothing is lazy until after the first real picture that's shown. A tag with a missing or blank `src`
+  isn't one. Nor is one whose width and height are each 0 or 1, by the file list if it's listed, or else
+  by its own attributes, where `1%` isn't 1. A logo is one.
 - For the estimate, a container that's wider than the screen shrinks to it. Its pictures' ladders and
   `sizes` still follow its listed width.
 - Text is estimated at 8 pixels a character and 24 a line. Pictures share a line while they fit, and

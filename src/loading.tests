@@ -1,8 +1,10 @@
-fn shown(top: Int) -> Place {
-  Place { top, width: 600, is_contained: true, is_shown: true }
+fn shown(top: Int) -> Candidate {
+  Candidate { place: Place { top, width: 600, is_contained: true, is_shown: true }, is_real: true }
 }
 
-fn hidden(top: Int) -> Place { Place { ..shown(top), is_shown: false } }
+fn hidden(top: Int) -> Candidate {
+  Candidate { place: Place { ..shown(top).place, is_shown: false }, is_real: true }
+}
 
 test "a picture is late if it begins below the first screen" {
   expect choose([shown(0), shown(899), shown(900), hidden(901)], 900)

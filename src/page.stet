@@ -1,4 +1,5 @@
 // Updates the image tags of one page.
+import html/appearance
 import ./address { Address, Base }
 import ./catalog { Catalog, Pixels, Version }
 import ./containers { Containers }
@@ -60,8 +61,8 @@ pub fn updates(page: [u8], path: Str, site: Site) -> List<Update> {
   }
 
   claim every at, update in result {
-    is_late =
-      update.place.top >= site.screen.height and result[..at].any(earlier => earlier.place.is_shown)
+    is_late = update.place.top >= site.screen.height
+      and result[..at].any(earlier => earlier.place.is_shown and earlier.image.is_real())
     update.value(:loading) == if is_late { "lazy".bytes } else { "eager".bytes }
   }
 
@@ -82,7 +83,12 @@ pub fn updates(page: [u8], path: Str, site: Site) -> List<Update> {
   images = find_images(page, events, path, site.catalog)
   dimensions = images.map(image => image.dimensions())
   places = layout.places(events, dimensions, site.containers, site.screen.width)
-  choices = loading.choose(places, site.screen.height)
+  candidates = List.filled_by(images.size, at => loading.Candidate {
+    place: places[at],
+    is_real: images[at].is_real(),
+  })
+
+  choices = loading.choose(candidates, site.screen.height)
   List.filled_by(
     images.size,
     at => update_for(page, images[at], places[at], choices[at], site.catalog),
@@ -209,6 +215,21 @@ fn Image.dimensions(self) -> Dimensions? {
 fn Image.written_pixels(self, attribute: Str) -> Pixels? {
   value = try @element.tag.get(attribute)
   Pixels.of(try value.trim().trim_suffix("px").to_int())
+}
+
+// Whether there's a picture to see, and not just a tag for a script to fill, or a counter's pixel.
+fn Image.is_real(self) -> Bool {
+  match @source {
+    :listed(version, _) => version.width > 1 or version.height > 1
+    :unlisted(_) | :elsewhere => not (@is_written_tiny("width") and @is_written_tiny("height"))
+    :missing => false
+  }
+}
+
+// A browser ignores what follows the digits, such as the slash of `height=1/>`, unless it's a %.
+fn Image.is_written_tiny(self, attribute: Str) -> Bool {
+  value = @element.tag.get(attribute) else return false
+  appearance.parse_integer(value) is some(0 | 1) and not value.has('%')
 }
 
 // Returns the attributes that a tag should have.

@@ -104,8 +104,9 @@ test "an empty tag or a counter's pixel isn't the first picture" {
 
 test "a picture that isn't listed only has its loading set, and takes the room that it declares" {
   src = each("src=x.jpg", "src=../x.jpg", "src=//x.example/img/harbor.jpg", "src=''", "alt=x")
-  expect updated("<img {src} width=1440 height=900 loading=lazy><br><img {src}>")
-    == "<img {src} width=1440 height=900 loading=\"eager\"><br><img {src} loading=\"lazy\">"
+  first = `<img src=first.jpg loading="eager">`
+  expect updated("{first}<img {src} width=1440 height=900 loading=lazy><br><img {src}>")
+    == "{first}<img {src} width=1440 height=900 loading=\"eager\"><br><img {src} loading=\"lazy\">"
 }
 
 test "a declared size moves the next picture down by its height, and only if it's in pixels" {
