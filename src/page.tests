@@ -120,6 +120,12 @@ test "a declared size moves the next picture down by its height, and only if it'
   expect values(updated("<img src=x.jpg {size}><br><img>"), "loading") == ["eager", next]
 }
 
+test "a copied tag whose new src isn't listed loses its srcset and sizes" {
+  finished = updated(`<main><img src="img/harbor.jpg" alt="New">`)
+  expect updated(finished.replace(`src="img/harbor.jpg"`, `src="img/new.jpg"`))
+    == `<main><img src="img/new.jpg" alt="New" width="1600" height="1067" loading="eager">`
+}
+
 test "a page in Latin-1 keeps its bytes" {
   before = concat([[0xe9], "<img alt='", [0xe9], "'"])
   expect updated_bytes(concat([before, ">", [0xff]]))
