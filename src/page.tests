@@ -1,4 +1,5 @@
 import html
+import ./report
 
 const file_list = """
   path,width,height,bytes
@@ -27,6 +28,10 @@ fn updated_bytes(page: [u8], path: Str = "index.html") -> List<u8> {
 }
 
 fn updated(page: Str, path: Str = "index.html") -> Text { updated_bytes(page, path).utf8_lossy() }
+
+fn warnings(page: Str) -> List<Text> {
+  report.warnings("index.html", updates(page, "index.html", test_site()), test_site().catalog)
+}
 
 // Returns what a browser reads for this attribute in each image tag, or "-" where there's none.
 fn values(page: Str, attribute: Str) -> List<Text> {
@@ -330,8 +335,11 @@ fn field_text(field: Field, typo: Typo?) -> Text {
   }
 }
 
-fn expect_text_kept(fields: Fields, faulty: Size, typo: Typo, caption: Words) {
-  var page = "<img src=\"img/harbor.jpg\"", hers = List<Text>()
+// `hers` is her own attributes, and `rest` is what follows the tag.
+data Mistyped { page: Text, hers: List<Text>, rest: Text }
+
+fn mistyped(src: Str, fields: Fields, faulty: Size, typo: Typo, caption: Words) -> Mistyped {
+  var page = "<img src=\"{src}\"", hers = List<Text>()
   for at, field in fields {
     text = field_text(field, if at == faulty { typo } else { none })
     page.add(" {text}")
@@ -340,7 +348,11 @@ fn expect_text_kept(fields: Fields, faulty: Size, typo: Typo, caption: Words) {
 
   rest = "<figcaption>{phrase(caption)}</figcaption><video src=\"v.mp4\" width=\"640\"></video>"
   page.add(if typo == :unclosed and faulty == fields.size - 1 { "\n{rest}" } else { ">{rest}" })
+  Mistyped { page, hers, rest }
+}
 
+fn expect_text_kept(fields: Fields, faulty: Size, typo: Typo, caption: Words) {
+  Mistyped { page, hers, rest } = mistyped("img/harbor.jpg", fields, faulty, typo, caption)
   changed = updated(page)
   for text in hers { expect changed.count(text) >= page.count(text) }
   expect changed.ends_with(rest)
@@ -357,6 +369,29 @@ test "wherever a tag has a typo, her words and all that follows keep their bytes
 ) {
   for faulty in 0..fields.size {
     for typo in Typo.all { expect_text_kept(fields, faulty, typo, caption) }
+  }
+}
+
+fn expect_copy_mended(fields: Fields, faulty: Size, typo: Typo, caption: Words) {
+  drawn = mistyped("new.jpg", fields, faulty, typo, caption)
+  page = drawn.page.replace("x.jpg?v=2", "img/harbor-800.jpg 800w")
+  changed = updated(page)
+  for text in drawn.hers { expect changed.count(text) >= page.count(text) }
+  expect changed.ends_with(drawn.rest)
+  expect updated(changed) == changed
+  if values(changed, "srcset").any(list => list.starts_with("img/harbor-800.jpg ")) {
+    expect warnings(page).any(warning => warning.contains("by hand"))
+  }
+}
+
+test "wherever a copied tag has a typo, her words stay, and she's told if the old picture does" (
+  drawn: Fields,
+  caption: Words,
+) {
+  var fields = copy drawn
+  fields[each(0, fields.size - 1)] = :stale(:srcset)
+  for faulty in 0..fields.size {
+    for typo in Typo.all { expect_copy_mended(fields, faulty, typo, caption) }
   }
 }
 
@@ -410,6 +445,58 @@ test "a tag with no typo comes out the same, whatever its old values were" (
   changed = updated("{start} {old_srcset} {old_sizes}{end}")
   expect changed == updated("{start} srcset='x' sizes='x'{end}")
   expect (changed.count("srcset="), changed.count("sizes=")) == (1, 1)
+}
+
+// What follows draws a tag with an old `srcset`. It knows which file each address leads to.
+
+table Link | text: Str                       | is_listed: Bool {
+  largest  | "img/harbor.jpg"                | true
+  smaller  | "/img/harbor-800.jpg?v=2,3"     | true
+  square   | "./img/harbor-600.jpg"          | true
+  portrait | "img/a,%20b.png"                | true
+  unlisted | "img/old.jpg"                   | false
+  outside  | "../img/harbor.jpg"             | false
+  remote   | "//x.example/1,img/harbor.jpg"  | false
+  embedded | "data:image/gif,img/harbor.jpg" | false
+}
+
+// What may follow an address in a `srcset`.
+table Descriptor | text: Str {
+  width          | " 800w, "
+  tight          | " 2x,"
+  absent         | ", "
+  wrapped        | "\n800w ,\n"
+}
+
+fn srcset_of(links: [(Link, Descriptor)]) -> Text {
+  links.map(((link, descriptor)) => link.text + descriptor.text).join("")
+}
+
+table Src     | text: Str                             | names_picture: Bool {
+  unlisted    | ` src="img/new.jpg"`                  | true
+  outside     | ` src="../new.jpg"`                   | true
+  remote      | ` src="https://example.org/new.jpg"`  | true
+  namesake    | ` src="data.jpg"`                     | true
+  missing     | ""                                    | false
+  blank       | ` src=" "`                            | false
+  placeholder | ` src="data:image/gif;base64,R0lGOD"` | false
+  capitals    | ` src=" DATA:,"`                      | false
+}
+
+test "a tag with no listed src loses its ladder just if that would show a listed picture instead" (
+  src: Src,
+  links: List<(Link, Descriptor)>,
+  spacing: Spacing,
+  neighbors: Neighbors,
+) {
+  hers = neighbors.map(each => " {each.text}").join("")
+  srcset = "{spacing.text}srcset=\"{srcset_of(links)}\""
+  page = "<img{spacing.text}sizes='50vw'{src.text}{srcset}{hers} width=\"9\" loading=\"eager\">"
+  is_copied = src.names_picture and links.any(((link, _)) => link.is_listed)
+  expect updated(page)
+    == if is_copied { "<img{src.text}{hers} width=\"9\" loading=\"eager\">" } else { page }
+  expect warnings(page).count(warning => warning.contains("srcset"))
+    == if is_copied { 1 } else { 0 }
 }
 
 // What follows draws a whole portfolio. It knows what each file really shows, and works out the
