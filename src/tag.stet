@@ -1,4 +1,4 @@
-// Sets an attribute in an image tag as it was written, and leaves the tag's other bytes alone.
+// Sets or removes an attribute in an image tag as it was written, and leaves its other bytes alone.
 part proofs/tag
 
 import html/scan
@@ -138,6 +138,75 @@ pub fn with_settings(tag: [u8], settings: [Setting]) -> List<u8> {
   }
 
   written
+}
+
+// Returns `tag` without its `srcset` and `sizes`, apart from any that can't safely go.
+pub fn without_ladder(tag: [u8]) -> List<u8> {
+  proved require reading.is_image_tag(tag)
+  claim is_retouched(tag, result)
+  claim every other: Attribute {
+    other is :srcset | :sizes or value_in(result, other) == value_in(tag, other)
+  }
+
+  // Removing one may uncover a repeat of it, or take away the typo that kept the other.
+  var written = copy tag
+  loop {
+    invariant is_retouched(tag, written)
+    invariant every other: Attribute {
+      other is :srcset | :sizes or value_in(written, other) == value_in(tag, other)
+    }
+
+    written = without(written, :srcset) else without(written, :sizes) else return written
+  }
+}
+
+// Returns `tag` without the first `attribute`. It's none if there isn't one, if it may be her text,
+// or if the attributes on each side of it would run together even across its space.
+fn without(tag: [u8], attribute: Attribute) -> List<u8>? {
+  // Only that attribute's text goes, and perhaps the space before it.
+  claim if result is some(shorter) {
+    any start in attribute_starts(tag) { is_cut(tag, start, attribute, shorter) }
+  }
+
+  // A browser reads every other attribute as it did before.
+  claim if result is some(shorter) {
+    is_retouched(tag, shorter) and every other: Attribute {
+      other == attribute or value_in(shorter, other) == value_in(tag, other)
+    }
+  }
+
+  starts = attribute_starts(tag)
+  position = try position_of(tag, starts, attribute)
+  if may_be_text(tag, starts, position) { return none }
+
+  start = starts[position]
+  for from in [start_of_space(tag, start), start] {
+    shorter = concat([tag[..from], tag[parts_at(tag, start).end..]])
+    if ends_as_before(tag, shorter, starts[..position].last()) {
+      proof cut_is_read(tag, starts, attribute, position, from, shorter)
+      prove is_cut(tag, start, attribute, shorter)
+      return shorter
+    }
+  }
+
+  none
+}
+
+// Whether `shorter` is `tag` without the `attribute` that begins at `start`, and some space before.
+spec fn is_cut(tag: [u8], start: Size, attribute: Attribute, shorter: [u8]) -> Bool {
+  start < tag.size
+    and reading.attribute_at(tag, start).name == attribute.name.bytes
+    and any from in 0..=start {
+      (every at in from..start { reading.is_space(tag[at]) })
+        and shorter == tag[..from] + tag[reading.span_at(tag, start).end..]
+    }
+}
+
+// Whether the attribute at `previous`, or else the tag's name, takes in nothing that now follows
+// it, as `src=a.jpg` would a slash.
+fn ends_as_before(tag: [u8], shorter: [u8], previous: Size?) -> Bool {
+  start = previous else return ends_tag_name(shorter[tag_name_end])
+  parts_at(shorter, start) == parts_at(tag, start)
 }
 
 // Whether `slot` is just the text of the first attribute of this name.
@@ -304,13 +373,15 @@ fn is_loose_word(tag: [u8], start: Size) -> Bool {
 
 const separators = ascii_set(" \t\n\r\u{c}/")
 
+fn ends_tag_name(byte: u8) -> Bool { separators.has(byte) or byte == '>' }
+
 // Returns where each attribute begins. Unlike `scan.tag`, this includes the repeated ones.
 fn attribute_starts(tag: [u8]) -> List<Size> {
   claim are_all_starts(tag, result)
 
   if tag.size <= tag_name_end
       or not tag[..tag_name_end].equals_no_case_ascii("<img")
-      or not (separators.has(tag[tag_name_end]) or tag[tag_name_end] == '>') {
+      or not ends_tag_name(tag[tag_name_end]) {
     panic("the caller passes an image tag")
   }
 

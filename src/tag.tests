@@ -105,6 +105,36 @@ test "an old value that has run on into her text isn't overwritten" {
   expect with_width("<img {text}>") == "<img width=\"8\" {text}>"
 }
 
+fn stripped(tag: Str) -> Text { without_ladder(tag).utf8_lossy() }
+
+test "srcset and sizes go with the space before them, repeats and all" {
+  expect stripped("<img a\r\n\tSRCSET = 'x'  b sizes=9px >") == "<img a  b >"
+  expect stripped(`<img srcset="x" sizes="y" srcset="z" sizes data-sizes="y">`)
+    == `<img data-sizes="y">`
+  expect stripped(`<img a="1" srcset="x"b="2" c sizes="y"/>`) == `<img a="1"b="2" c/>`
+}
+
+test "the space stays where the rest of the tag would read differently without it" {
+  expect stripped(`<img src=a.jpg srcset="x"/>`) == "<img src=a.jpg />"
+  expect stripped(`<img src=a.jpg srcset="x"sizes="y"alt="z">`) == `<img src=a.jpg alt="z">`
+  expect stripped(`<img ismap srcset="x"alt="z">`) == `<img ismap alt="z">`
+  expect stripped(`<img srcset="x"alt="z">`) == `<img alt="z">`
+}
+
+test "one that may be her text stays, and so does one that keeps two others apart" {
+  text = each(
+    `srcset="x 800w alt="Dawn"`,
+    `sizes="9px><figcaption>Dawn</figcaption><img src="b.jpg"`,
+    `alt='Ann's sizes chart'`,
+    `alt=All sizes sold`,
+    `alt='Ann's' srcset="x"`,
+    `alt srcset="x" ="y"`,
+  )
+
+  expect stripped("<img {text}>") == "<img {text}>"
+  expect stripped("<img srcset='x' sizes='y' {text}>") == "<img {text}>"
+}
+
 table Fragment | text: Str {
   space        | " "
   line         | "\n"
@@ -119,6 +149,8 @@ table Fragment | text: Str {
   quoted       | "=\"é &amp;\""
   width        | " width"
   loading      | " LOADING"
+  srcset       | " srcset"
+  sizes        | " sizes='9px'"
   word         | "x"
 }
 
@@ -140,4 +172,17 @@ test "however a tag is written, a browser sees the new value and no other change
   expect after.attributes.filter(((name, _)) => name != attribute.name)
     == before.attributes.filter(((name, _)) => name != attribute.name)
   expect with_attribute(changed, attribute, "8") == changed
+}
+
+test "however a tag is written, a browser sees no change but to its ladder" (
+  fragments: List<Fragment>,
+) {
+  source = "<img {fragments.map(fragment => fragment.text).join("")}>"
+  before = read_back(source) else return
+  changed = stripped(source)
+  after = read_back(changed) else panic("it's no longer one tag")
+  expect after.name == "img"
+  expect after.attributes.filter(((name, _)) => name != "srcset" and name != "sizes")
+    == before.attributes.filter(((name, _)) => name != "srcset" and name != "sizes")
+  expect stripped(changed) == changed
 }

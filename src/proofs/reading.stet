@@ -1,4 +1,4 @@
-// Shows how a tag reads once an attribute has been spliced into it.
+// Shows how a tag reads once an attribute has been spliced into it, or cut out of it.
 part of reading
 
 // Where the last of the attributes that begin at `starts` ends.
@@ -147,17 +147,22 @@ proof fn awaits_at_end(tag: [u8], start: Int) {
 
 // What comes before a splice reads as it did.
 proof fn starts_stay(a: [u8], b: [u8], starts: [Size]) {
-  require are_starts(a, starts), ends_alike(a, b, stop(a, starts))
-  require if starts.last() is some(last) { not awaits_value(a, last) }
+  require are_starts(a, starts), start_alike(a, b, stop(a, starts))
+  require if starts.last() is some(last) { span_at(b, last) == span_at(a, last) }
   decreases starts.size
   claim are_starts(b, starts) and stop(b, starts) == stop(a, starts)
   claim attributes_at(b, starts) == attributes_at(a, starts)
 
   if starts.last() is some(last) {
     earlier = starts[..starts.size - 1]
-    attribute_stays(a, b, last)
+    prove attribute_at(b, last) == attribute_at(a, last)
     run_stays(a, b, stop(a, starts), stop(a, earlier), :spaces)
     run_stays(a, b, stop(a, starts), stop(a, earlier), :separators)
+    if earlier.last() is some(previous) {
+      awaits_at_end(a, previous)
+      attribute_stays(a, b, previous)
+    }
+
     starts_stay(a, b, earlier)
   }
 }
@@ -218,11 +223,43 @@ pub proof fn splice(
   prove run_end(changed, end, :separators) == start
 
   // So the new text can't become the value of the attribute before it.
-  if starts.last() is some(last) { awaits_at_end(tag, last) }
+  if starts.last() is some(last) {
+    awaits_at_end(tag, last)
+    attribute_stays(tag, changed, last)
+  }
+
   starts_stay(tag, changed, starts)
   split(changed, starts)
   quoted_reads_back(changed, start, name, value)
   reading_moves(tag, to, changed, start + text.size - to)
+}
+
+// Without `from..to`, the attributes on both sides read as they did, if the last one before it still
+// ends where it did.
+pub proof fn cut(tag: [u8], starts: [Size], from: Int, to: Int, changed: [u8]) {
+  require are_starts(tag, starts), stop(tag, starts) <= from <= to < tag.size
+  require from <= run_end(tag, stop(tag, starts), :separators)
+  require changed == tag[..from] + tag[to..]
+  require if starts.last() is some(last) { span_at(changed, last) == span_at(tag, last) }
+
+  claim attributes(changed) == attributes_at(tag, starts) + read_from(tag, to).attributes
+  claim read_from(changed, tag_name_end).rest == read_from(tag, to).rest
+
+  end = stop(tag, starts)
+  starts_stay(tag, changed, starts)
+  split(changed, starts)
+  prove every at in end..from { continues(:separators, changed[at]) }
+  prove run_end(changed, end, :separators) == run_end(changed, from, :separators)
+  prove read_from(changed, end) == read_from(changed, from)
+  reading_moves(tag, to, changed, from - to)
+}
+
+// An attribute ends before any space that follows it.
+pub proof fn ends_before_space(tag: [u8], start: Int) {
+  require 0 <= start < tag.size, not is_space(tag[start])
+
+  spec end = span_at(tag, start).end
+  claim end == tag.size or not is_space(tag[end - 1])
 }
 
 pub proof fn first_value_of_joined(a: [Attribute], b: [Attribute], name: [u8]) {

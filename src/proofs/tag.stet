@@ -1,4 +1,4 @@
-// Shows how a browser reads a tag's slot, before and after it's filled.
+// Shows how a browser reads a tag's slot, before and after it's filled or emptied.
 part of tag
 
 // Whether this is a whole image tag whose attributes begin at `starts`.
@@ -7,6 +7,21 @@ spec fn are_all_starts(tag: [u8], starts: [Size]) -> Bool {
     and reading.are_starts(tag, starts)
     and reading.attributes(tag) == reading.attributes_at(tag, starts)
     and reading.stop(tag, starts) < tag.size
+}
+
+// Whether `attribute` is at `position`, and there's only space between `from` and its name.
+spec fn is_cut_point(
+  tag: [u8],
+  starts: [Size],
+  attribute: Attribute,
+  position: Size,
+  from: Size,
+) -> Bool {
+  are_all_starts(tag, starts)
+    and position < starts.size
+    and from <= starts[position]
+    and reading.attribute_at(tag, starts[position]).name == attribute.name.bytes
+    and every at in from..starts[position] { reading.is_space(tag[at]) }
 }
 
 proof fn first_is_read(tag: [u8], starts: [Size], attribute: Attribute, position: Int) {
@@ -67,6 +82,54 @@ proof fn slot_is_filled(
   } by {
     prove other == attribute or other.name.bytes != name
     swap_is_read(before, added, after.attributes, other.name)
+    swap_is_read(before, removed, after.attributes, other.name)
+  }
+}
+
+proof fn cut_is_read(
+  tag: [u8],
+  starts: [Size],
+  attribute: Attribute,
+  position: Size,
+  from: Size,
+  changed: [u8],
+) {
+  require is_cut_point(tag, starts, attribute, position, from)
+
+  spec earlier = starts[..position]
+  spec end = reading.span_at(tag, starts[position]).end
+
+  require changed == tag[..from] + tag[end..]
+  require if earlier.last() is some(last) {
+    last < changed.size and reading.span_at(changed, last) == reading.span_at(tag, last)
+  } else {
+    changed.get(tag_name_end) is some(byte)
+      and (byte == '>' or reading.continues(:separators, byte))
+  }
+
+  claim is_retouched(tag, changed)
+  claim every other: Attribute {
+    other == attribute or value_in(changed, other) == value_in(tag, other)
+  }
+
+  before = reading.attributes_at(tag, earlier)
+  after = reading.read_from(tag, end)
+  removed = [reading.attribute_at(tag, starts[position])]
+  reading.split(tag, earlier)
+  prove reading.attributes(tag) == before + removed + after.attributes and after.rest == ">"
+  prove end < tag.size
+  prove tag[tag_name_end - 1].lower_ascii() == 'g'
+  if earlier.last() is some(last) { reading.ends_before_space(tag, last) }
+  prove reading.stop(tag, earlier) <= from
+  reading.cut(tag, earlier, from, end, changed)
+  prove changed[..tag_name_end] == tag[..tag_name_end]
+  prove reading.is_image_tag(changed)
+  swap_keeps_unrelated(before, removed, after.attributes)
+  prove every other: Attribute {
+    other == attribute or value_in(changed, other) == value_in(tag, other)
+  } by {
+    prove other == attribute or other.name.bytes != attribute.name.bytes
+    reading.first_value_of_joined(before, after.attributes, other.name)
     swap_is_read(before, removed, after.attributes, other.name)
   }
 }
