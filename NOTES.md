@@ -1,9 +1,8 @@
 # Notes
 
 ## Open questions
-- **Should a tag whose file isn't listed lose its old `srcset`?** It keeps it, and there's a warning. So
-  if she copies a finished tag and points `src` at a new picture, visitors still get the old one, against
-  rule 1, until the new one is listed. Removing it would also remove one that she wrote for another site.
+- **Does rule 9 cover a tag whose `src` is missing, blank or a `data:` placeholder?** It's taken not to,
+  since such a `src` names no picture. Its `srcset` stays, and no warning says to mend it by hand.
 
 ## Rules that must always hold
 1. A visitor never gets another picture, or another crop, in place of the one that I chose.
@@ -15,10 +14,18 @@
 6. A page is never left half written, and a dry run writes nothing.
 7. Running it again changes nothing.
 8. In a tag with no typo and every value in quotes, an old value is never left behind a new one.
+9. An image tag never offers another listed picture than the one that its `src` names, unless a warning
+   says to mend it by hand.
+10. Removing an attribute changes no other attribute, and none of my words.
 
 ## Other rules
 - A tag whose file isn't listed, or is on another site, only gets `loading`, and a warning. Its own
   `width` and `height` say how much room it takes.
+- If such a tag's `srcset` names a listed file, its `srcset` and `sizes` are removed, repeats included,
+  with a warning. Nothing is removed if `src` is missing, blank or a `data:` placeholder.
+- A removed attribute goes with the space before it, unless the rest of the tag would then read
+  differently. It stays if it may really be her text, or if the rest would read differently even with
+  the space. The warning then says to remove it by hand.
 - Nothing larger than the file in `src` is offered.
 - A hand-written `width`, `height`, `srcset`, `sizes` or `loading` is replaced, like one that an earlier
   run wrote.

@@ -18,6 +18,9 @@ const padding = ascii_set_where(c => c <= ' ')
 const ends_path = ascii_set("?#")
 const in_scheme = ascii_set_where(c => c is 'a'..='z' | 'A'..='Z' | '0'..='9' | '+' | '-' | '.')
 
+const spaces = ascii_set(" \t\n\r\u{c}")
+const between_candidates = ascii_set(" \t\n\r\u{c},")
+
 // Spaces and commas are left out, since they separate the parts of a `srcset`.
 const safe_in_suffix =
   ascii_set_where(c => { c.is_letter() or c.is_digit() or "-._~%?#=&+/:;@".has(c) })
@@ -32,7 +35,7 @@ pub fn Base.moved_to(self, href: Str) -> Base {
 
 pub fn Base.locate(self, written: Str) -> Target {
   :folder(folder) = self else return :elsewhere
-  text = written.trim_chars(padding).replace("\n", "").replace("\t", "")
+  text = without_padding(written)
   path_end = text.find_in(ends_path) else text.size
   path = text[..path_end].replace("\\", "/")
   if path.starts_with("//") or has_scheme(path) { return :elsewhere }
@@ -68,6 +71,39 @@ pub fn Address.written_for(self, path: Str) -> Text {
   rest = names[shared..].map(name => name.percent_encode()).join("/")
   suffix = @suffix.percent_encode(safe_in_suffix).replace("&", "&amp;")
   "{start}{rest}{suffix}"
+}
+
+// Whether an address holds its picture itself, as a placeholder's does.
+pub fn is_data(written: Str) -> Bool {
+  without_padding(written).first_bytes(5).equals_no_case_ascii("data:")
+}
+
+// Returns the addresses that a browser finds in a `srcset`. Only a space ends one, so it may have
+// commas inside it. Its width or density follows, as far as a comma that's not in parentheses.
+pub fn in_srcset(srcset: Str) -> List<Str> {
+  var addresses = List<Str>(), at = srcset.skip(0, between_candidates)
+  while at < srcset.size {
+    end = at + srcset.bytes[at..].find_in_or_end(spaces)
+    addresses.push(srcset[at..end].trim_end_chars(","))
+    next = if srcset[end - 1] == ',' { end } else { end_of_descriptors(srcset, end) }
+    at = srcset.skip(next, between_candidates)
+  }
+
+  addresses
+}
+
+fn end_of_descriptors(srcset: Str, from: Size) -> Size {
+  var is_in_parentheses = false
+  for at in from..srcset.size {
+    if srcset[at] == ',' and not is_in_parentheses { return at }
+    if srcset[at] is '(' | ')' { is_in_parentheses = srcset[at] == '(' }
+  }
+
+  srcset.size
+}
+
+fn without_padding(written: Str) -> Text {
+  written.trim_chars(padding).replace("\n", "").replace("\t", "")
 }
 
 fn folder_of(path: Str) -> List<Text> {

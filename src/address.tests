@@ -32,6 +32,14 @@ test "a base element moves relative addresses" {
   expect path_at(base.moved_to("https://x.example/"), each("a.jpg", "/a.jpg")) == "(elsewhere)"
 }
 
+test "a srcset is split as a browser splits it" {
+  expect in_srcset(each("é.jpg 1x,b.jpg 2x", " ,é.jpg,, b.jpg,", "é.jpg\n8w (1, 2) ,\tb.jpg"))
+    == ["é.jpg", "b.jpg"]
+  expect in_srcset("a.jpg,b.jpg 2x, data:image/gif;base64,R0==")
+    == ["a.jpg,b.jpg", "data:image/gif;base64,R0=="]
+  expect in_srcset(each("", " , ")).is_empty()
+}
+
 test "a version's address is written the way src is" {
   expect rewritten("index.html", "img/a.jpg", "img/a-800.jpg") == "img/a-800.jpg"
   expect rewritten("trips/oslo.html", "../img/a.jpg", "img/a-800.jpg") == "../img/a-800.jpg"

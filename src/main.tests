@@ -170,6 +170,38 @@ test "a doubtful tag is reported with its line, and the page is still updated" w
   })
 }
 
+test "a copied tag's warning says what's removed, and what's left to her" with scenarios {
+  by_hand = "by hand, since the tag may have a typo"
+  (written, kept, outcome) = each(
+    (` srcset="a.jpg" sizes="9px"`, "", ", so srcset and sizes are removed"),
+    (` srcset="a.jpg" srcset="a-800.jpg"`, "", ", so srcset is removed"),
+    (` srcset="a.jpg"`, ` sizes="9px alt="Dawn"`, ", so srcset is removed; remove sizes {by_hand}"),
+    (
+      ` sizes="9px"`,
+      ` srcset="a.jpg 9w alt="Dawn"`,
+      ", so sizes is removed; remove srcset {by_hand}",
+    ),
+    ("", ` alt='Ann's' srcset="a.jpg" sizes="9px"`, "; remove srcset and sizes {by_hand}"),
+  )
+
+  (src, exit_code, problem) = each(
+    ("new.jpg", u8(1), "new.jpg isn't in the file list"),
+    ("//x.example/a.jpg", u8(0), "the picture isn't a file of this site"),
+  )
+
+  with_site(() => {
+    write_file("index.html", "<img loading=lazy src={src}{written}{kept}>")
+    expect run_command("{lists} index.html") == CommandResult {
+      exit_code,
+      stdout: "index.html: updated 1 of 1 image tag\n",
+      stderr: "index.html:1: {problem}, so only its loading is set\n"
+        + "index.html:1: srcset offers a.jpg in place of the picture in src{outcome}\n",
+    }
+
+    expect read_file("index.html") == "<img loading=\"eager\" src={src}{kept}>"
+  })
+}
+
 test "a word or an empty value isn't reported as a display size" with scenarios {
   with_site(() => {
     write_file("index.html", "<main><img src=a.jpg height='' alt=Full width view>")

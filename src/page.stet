@@ -11,14 +11,26 @@ import ./tag { Setting }
 
 pub data Site { catalog: Catalog, containers: Containers, screen: Dimensions }
 
-// An image tag, and the file that its `src` names.
-pub data Image { element: Element, line: Int, source: Source }
+// An image tag, the file that its `src` names, and those that its old `srcset` names.
+pub data Image { element: Element, line: Int, source: Source, offered: List<Source> }
 
 pub type Source =
   | listed(Version, Address)
   | unlisted(Text)  // its path in the site, or its address if that's outside the site's folder
   | elsewhere
+  | placeholder  // a data: address
   | missing
+
+// Returns a listed file that the old `srcset` shows in place of a picture that has no ladder, as it
+// does once she has copied a finished tag and changed its `src`.
+pub fn Image.stand_in(self) -> Version? {
+  if @source is not :unlisted(_) | :elsewhere { return none }
+  for source in @offered {
+    if source is :listed(version, _) { return version }
+  }
+
+  none
+}
 
 // `written` is the tag that takes the image's place.
 pub data Update { image: Image, place: Place, written: List<u8> }
@@ -34,7 +46,9 @@ pub spec fn Update.is_retouch_of(self, page: [u8]) -> Bool {
 }
 
 // What a browser reads for this attribute in the new tag.
-spec fn Update.value(self, attribute: tag.Attribute) -> [u8]? { tag.value_in(@written, attribute) }
+pub spec fn Update.value(self, attribute: tag.Attribute) -> [u8]? {
+  tag.value_in(@written, attribute)
+}
 
 // Returns an update for each image tag, in order. `path` is where the page is in the site.
 pub fn updates(page: [u8], path: Str, site: Site) -> List<Update> {
@@ -66,11 +80,12 @@ pub fn updates(page: [u8], path: Str, site: Site) -> List<Update> {
     update.value(:loading) == if is_late { "lazy".bytes } else { "eager".bytes }
   }
 
-  // A tag whose file isn't listed keeps whatever else she wrote.
+  // A tag whose file isn't listed keeps whatever else she wrote, but for another picture's ladder.
   claim every update in result {
     original = page[update.image.element.start..update.image.element.end]
     update.image.source is :listed(_, _) or every attribute: tag.Attribute {
-      attribute == :loading or update.value(attribute) == tag.value_in(original, attribute)
+      may_change(update.image, attribute)
+        or update.value(attribute) == tag.value_in(original, attribute)
     }
   }
 
@@ -95,6 +110,14 @@ pub fn updates(page: [u8], path: Str, site: Site) -> List<Update> {
   )
 }
 
+// Whether a tag whose file isn't listed may have this attribute changed.
+spec fn may_change(image: Image, attribute: tag.Attribute) -> Bool {
+  attribute == :loading
+    or (attribute is :srcset | :sizes
+      and image.source is not :missing | :placeholder
+      and image.offered.any(source => source is :listed(_, _)))
+}
+
 fn update_for(page: [u8], image: Image, place: Place, choice: Loading, files: Catalog) -> Update {
   spec original = page[image.element.start..image.element.end]
   claim result.image == image and result.place == place and result.is_retouch_of(page)
@@ -106,15 +129,18 @@ fn update_for(page: [u8], image: Image, place: Place, choice: Loading, files: Ca
       and result.value(:srcset) == srcset(ladder_for(named, place, files), src).bytes
   } else {
     every attribute: tag.Attribute {
-      attribute == :loading or result.value(attribute) == tag.value_in(original, attribute)
+      may_change(image, attribute) or result.value(attribute) == tag.value_in(original, attribute)
     }
   }
 
-  written = tag.with_settings(
+  var written = tag.with_settings(
     page[image.element.start..image.element.end],
     settings(image.source, place, choice, files),
   )
 
+  // This comes last, since a new `loading` may mend a typo, and a second run would then remove
+  // more.
+  if image.stand_in() is not none { written = tag.without_ladder(written) }
   Update { image, place, written }
 }
 
@@ -180,7 +206,9 @@ fn find_images(page: [u8], events: [Event], path: Str, files: Catalog) -> List<I
     if element.is_image() {
       line += page[counted_to..element.start].count(byte => byte == '\n')
       counted_to = element.start
-      images.push(Image { element, line, source: source_of(element, base, files) })
+      offered = address.in_srcset(element.tag.get("srcset") else "")
+        .map(written => source_at(written, base, files))
+      images.push(Image { element, line, source: source_of(element, base, files), offered })
     }
   }
 
@@ -191,15 +219,18 @@ fn source_of(element: Element, base: Base, files: Catalog) -> Source {
   claim is_source(element, base, files, result)
 
   src = element.tag.get("src") else return :missing
-  if src.is_blank() { return :missing }
-  match base.locate(src) {
+  if src.is_blank() { :missing } else { source_at(src, base, files) }
+}
+
+fn source_at(written: Str, base: Base, files: Catalog) -> Source {
+  match base.locate(written) {
     :local(found) => if files.find(found.path) is some(version) {
       :listed(version, found)
     } else {
       :unlisted(found.path)
     }
-    :outside => :unlisted(src)
-    :elsewhere => :elsewhere
+    :outside => :unlisted(written)
+    :elsewhere => if address.is_data(written) { :placeholder } else { :elsewhere }
   }
 }
 
@@ -221,7 +252,8 @@ fn Image.written_pixels(self, attribute: Str) -> Pixels? {
 fn Image.is_real(self) -> Bool {
   match @source {
     :listed(version, _) => version.width > 1 or version.height > 1
-    :unlisted(_) | :elsewhere => not (@is_written_tiny("width") and @is_written_tiny("height"))
+    :unlisted(_) | :elsewhere | :placeholder =>
+      not (@is_written_tiny("width") and @is_written_tiny("height"))
     :missing => false
   }
 }

@@ -1,7 +1,8 @@
 // Words what the command says about a page.
-import ./catalog { Catalog }
+import ./catalog { Catalog, Version }
 import ./ladder
 import ./page { Update }
+import ./tag
 
 // Returns each tag that would change, after its page and line, and then the count.
 pub fn preview(name: Str, original: [u8], updates: [Update]) -> List<Text> {
@@ -33,14 +34,51 @@ pub fn has_mistake(updates: [Update]) -> Bool {
   updates.any(update => update.image.source is :unlisted(_) | :missing)
 }
 
+const by_hand = " by hand, since the tag may have a typo"
+
 fn warnings_for(update: Update, files: Catalog) -> List<Text> {
-  named = match update.image.source {
-    :listed(version, _) => version
-    :unlisted(path) => return ["{path} isn't in the file list, so only its loading is set"]
-    :elsewhere => return ["the picture isn't a file of this site, so only its loading is set"]
-    :missing => return ["the tag has no src, so only its loading is set"]
+  // If a tag with no ladder of its own named a listed file in its `srcset`, and still has one,
+  // she's told.
+  claim if update.image.source is :unlisted(_) | :elsewhere
+      and update.image.offered.any(source => source is :listed(_, _))
+      and update.value(:srcset) is not none {
+    result.any(warning => warning.ends_with(by_hand))
   }
 
+  problem = match update.image.source {
+    :listed(named, _) => return warnings_for_listed(update, named, files)
+    :unlisted(path) => "{path} isn't in the file list"
+    :elsewhere | :placeholder => "the picture isn't a file of this site"
+    :missing => "the tag has no src"
+  }
+
+  ["{problem}, so only its loading is set"] + warnings_for_copy(update)
+}
+
+// Says what has become of a `srcset` that showed another picture, and of its `sizes`.
+fn warnings_for_copy(update: Update) -> List<Text> {
+  shown = update.image.stand_in() else return []
+  var removed = List<Text>(), left = List<Text>()
+  for attribute in [tag.Attribute.srcset, :sizes] {
+    if tag.has(update.written, attribute) {
+      left.push(attribute.name)
+    } else if update.image.element.tag.get(attribute.name) is not none {
+      removed.push(attribute.name)
+    }
+  }
+
+  var warning = "srcset offers {shown.path} in place of the picture in src"
+  if not removed.is_empty() {
+    warning.add(
+      ", so {removed.join(" and ")} {if removed.size == 1 { "is" } else { "are" }} removed"
+    )
+  }
+
+  if not left.is_empty() { warning.add("; remove {left.join(" and ")}{by_hand}") }
+  [warning]
+}
+
+fn warnings_for_listed(update: Update, named: Version, files: Catalog) -> List<Text> {
   var found = List<Text>()
   for (side, pixels) in [("width", named.width), ("height", named.height)] {
     if update.image.element.tag.get(side) is some(had)

@@ -140,6 +140,12 @@ pub fn with_settings(tag: [u8], settings: [Setting]) -> List<u8> {
   written
 }
 
+pub fn has(tag: [u8], attribute: Attribute) -> Bool {
+  claim result == (value_in(tag, attribute) is not none)
+
+  position_of(tag, attribute_starts(tag), attribute) is not none
+}
+
 // Returns `tag` without its `srcset` and `sizes`, apart from any that can't safely go.
 pub fn without_ladder(tag: [u8]) -> List<u8> {
   proved require reading.is_image_tag(tag)

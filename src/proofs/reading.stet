@@ -234,8 +234,8 @@ pub proof fn splice(
   reading_moves(tag, to, changed, start + text.size - to)
 }
 
-// Without `from..to`, the attributes on both sides read as they did, if the last one before it still
-// ends where it did.
+// Without `from..to`, the attributes on both sides read as they did, if the last one before it
+// still ends where it did.
 pub proof fn cut(tag: [u8], starts: [Size], from: Int, to: Int, changed: [u8]) {
   require are_starts(tag, starts), stop(tag, starts) <= from <= to < tag.size
   require from <= run_end(tag, stop(tag, starts), :separators)
