@@ -170,6 +170,27 @@ test "a doubtful tag is reported with its line, and the page is still updated" w
   })
 }
 
+test "a hand-written ladder isn't cut without a warning" with scenarios {
+  with_site(() => {
+    write_file(
+      "files.csv",
+      "path,width,height,bytes\nlarge/c.jpg,2400,1600,900000\nsmall/c.jpg,800,533,120000\n",
+    )
+
+    write_file(
+      "index.html",
+      `<main><img src=large/c.jpg srcset="small/c.jpg 800w, large/c.jpg 2400w">`,
+    )
+    expect run_command("{lists} index.html") == CommandResult {
+      stdout: "index.html: updated 1 of 1 image tag\n",
+      stderr: "index.html:1: srcset loses small/c.jpg, which this ladder can't draw on; "
+        + "to join versions, list them under one name or label, with the largest in src\n",
+    }
+
+    expect (read_file("index.html") else "").contains(`srcset="large/c.jpg 2400w"`)
+  })
+}
+
 test "a copied tag's warning says what's removed, and what's left to her" with scenarios {
   by_hand = "by hand, since the tag may have a typo"
   (written, kept, outcome) = each(
