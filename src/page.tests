@@ -449,15 +449,18 @@ test "a tag with no typo comes out the same, whatever its old values were" (
 
 // What follows draws a tag with an old `srcset`. It knows which file each address leads to.
 
-table Link | text: Str                       | is_listed: Bool {
-  largest  | "img/harbor.jpg"                | true
-  smaller  | "/img/harbor-800.jpg?v=2,3"     | true
-  square   | "./img/harbor-600.jpg"          | true
-  portrait | "img/a,%20b.png"                | true
-  unlisted | "img/old.jpg"                   | false
-  outside  | "../img/harbor.jpg"             | false
-  remote   | "//x.example/1,img/harbor.jpg"  | false
-  embedded | "data:image/gif,img/harbor.jpg" | false
+// `lost` is what a warning calls it, if the harbor's ladder can't draw on it.
+table Link  | text: Str                       | is_listed: Bool | lost: Str? {
+  largest   | "img/harbor.jpg"                | true            | none
+  near      | "img/harbor-1500.jpg"           | true            | none
+  smaller   | "/img/harbor-800.jpg?v=2,3"     | true            | none
+  square    | "./img/harbor-600.jpg"          | true            | "img/harbor-600.jpg"
+  portrait  | "img/a,%20b.png"                | true            | "img/a, b.png"
+  unlisted  | "img/old.jpg"                   | false           | "img/old.jpg"
+  respelled | "/img/old.jpg?v=2"              | false           | "img/old.jpg"
+  outside   | "../img/harbor.jpg"             | false           | "../img/harbor.jpg"
+  remote    | "//x.example/1,img/harbor.jpg"  | false           | "//x.example/1,img/harbor.jpg"
+  embedded  | "data:image/gif,img/harbor.jpg" | false           | none
 }
 
 // What may follow an address in a `srcset`.
@@ -497,6 +500,28 @@ test "a tag with no listed src loses its ladder just if that would show a listed
     == if is_copied { "<img{src.text}{hers} width=\"9\" loading=\"eager\">" } else { page }
   expect warnings(page).count(warning => warning.contains("srcset"))
     == if is_copied { 1 } else { 0 }
+}
+
+// Returns the list of files in each warning about a ladder.
+fn losses(warnings: [Text]) -> List<Text> {
+  warnings.filter_map(
+    warning => copy (try warning.cut_text("srcset loses ").1).cut_text(", which").0
+  )
+}
+
+test "one warning names each address that the new ladder can't draw on, once" (
+  links: List<(Link, Descriptor)>,
+) {
+  container = each("<main>", "<div class=grid>")
+  page = "{container}<img src=img/harbor.jpg srcset=\"{srcset_of(links)}\">"
+  var lost = List<Text>()
+  for (link, _) in links {
+    if link.lost is some(name) { lost.push_unique(name) }
+  }
+
+  expect losses(warnings(page)).join("|") == lost.join(", ")
+  expect warnings(page).size == min(lost.size, 1)
+  expect warnings(updated(page)).is_empty()
 }
 
 // What follows draws a whole portfolio. It knows what each file really shows, and works out the
@@ -637,6 +662,21 @@ fn expect_model_page(portfolio: [Series], container: Pixels, screen: Dimensions)
 
   expect apply(page, updates(page, "index.html", site)).utf8_lossy() == expected
   expect updates(expected, "index.html", site).all(update => not update.changes(expected))
+  expect_model_losses(files, site)
+}
+
+// Has each tag offer every file, and expects to hear of all but its own and its narrower versions.
+fn expect_model_losses(files: [TrueFile], site: Site) {
+  everything = files.map(file => "{file.path} {file.width}w").join(", ")
+  for named in files {
+    page = "<main><img src={named.path} srcset='{everything}'>"
+    lost = files.filter(file => {
+      file.path != named.path and (file.shows != named.shows or file.width >= named.width)
+    })
+
+    said = report.warnings("index.html", updates(page, "index.html", site), site.catalog)
+    expect losses(said).join("|") == lost.map(file => copy file.path).join(", ")
+  }
 }
 
 type Room = Int where 150 <= it <= 1300
