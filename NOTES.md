@@ -29,6 +29,10 @@
 - Nothing larger than the file in `src` is offered.
 - A hand-written `width`, `height`, `srcset`, `sizes` or `loading` is replaced, like one that an earlier
   run wrote.
+- When a `srcset` is replaced, one warning names each of its files that the new ladder can't draw on: one
+  that's unlisted, on another site, another picture, crop or format, or no narrower than the file in `src`
+  without being that file. It says how versions are joined, and leaves the exit code alone. It doesn't
+  name a `data:` placeholder, or a version that's only a near duplicate or more than the container needs.
 - A tighter crop of the same shape needs its own name or label.
 - A number at the end of a name is a size if it's the file's own width or long edge, and the name isn't
   a camera's. So `regatta-2000.jpg`, 2000 wide, is a size of `regatta.jpg`, unless it has its own label.

@@ -14,6 +14,13 @@ fn is_scaled_from(larger: Version, smaller: Version) -> Bool {
     and skew * 100 <= smaller.height * larger.width
 }
 
+// Whether a tag whose `src` is `named` may offer `version`, if it's of use.
+pub fn can_draw_on(named: Version, version: Version) -> Bool {
+  claim result == (version == named or is_smaller_size(named, version))
+
+  version == named or is_scaled_from(named, version)
+}
+
 // A version that isn't both 15% narrower and 10% lighter than the rung above is a near duplicate.
 fn is_step_down(above: Version, below: Version) -> Bool {
   below.width * 100 <= above.width * 85 and i128(below.bytes) * 10 <= i128(above.bytes) * 9

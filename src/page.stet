@@ -16,15 +16,15 @@ pub data Image { element: Element, line: Int, source: Source, offered: List<Sour
 
 pub type Source =
   | listed(Version, Address)
-  | unlisted(Text)  // its path in the site, or its address if that's outside the site's folder
-  | elsewhere
-  | placeholder  // a data: address
+  | unlisted(Text)   // its path in the site, or its address if that's outside the site's folder
+  | elsewhere(Text)  // its address
+  | placeholder      // a data: address
   | missing
 
 // Returns a listed file that the old `srcset` shows in place of a picture that has no ladder, as it
 // does once she has copied a finished tag and changed its `src`.
 pub fn Image.stand_in(self) -> Version? {
-  if @source is not :unlisted(_) | :elsewhere { return none }
+  if @source is not :unlisted(_) | :elsewhere(_) { return none }
   for source in @offered {
     if source is :listed(version, _) { return version }
   }
@@ -230,7 +230,7 @@ fn source_at(written: Str, base: Base, files: Catalog) -> Source {
       :unlisted(found.path)
     }
     :outside => :unlisted(written)
-    :elsewhere => if address.is_data(written) { :placeholder } else { :elsewhere }
+    :elsewhere => if address.is_data(written) { :placeholder } else { :elsewhere(written) }
   }
 }
 
@@ -252,7 +252,7 @@ fn Image.written_pixels(self, attribute: Str) -> Pixels? {
 fn Image.is_real(self) -> Bool {
   match @source {
     :listed(version, _) => version.width > 1 or version.height > 1
-    :unlisted(_) | :elsewhere | :placeholder =>
+    :unlisted(_) | :elsewhere(_) | :placeholder =>
       not (@is_written_tiny("width") and @is_written_tiny("height"))
     :missing => false
   }

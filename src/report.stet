@@ -1,7 +1,7 @@
 // Words what the command says about a page.
 import ./catalog { Catalog, Version }
 import ./ladder
-import ./page { Update }
+import ./page { Source, Update }
 import ./tag
 
 // Returns each tag that would change, after its page and line, and then the count.
@@ -39,7 +39,7 @@ const by_hand = " by hand, since the tag may have a typo"
 fn warnings_for(update: Update, files: Catalog) -> List<Text> {
   // If a tag with no ladder of its own named a listed file in its `srcset`, and still has one,
   // she's told.
-  claim if update.image.source is :unlisted(_) | :elsewhere
+  claim if update.image.source is :unlisted(_) | :elsewhere(_)
       and update.image.offered.any(source => source is :listed(_, _))
       and update.value(:srcset) is not none {
     result.any(warning => warning.ends_with(by_hand))
@@ -48,7 +48,7 @@ fn warnings_for(update: Update, files: Catalog) -> List<Text> {
   problem = match update.image.source {
     :listed(named, _) => return warnings_for_listed(update, named, files)
     :unlisted(path) => "{path} isn't in the file list"
-    :elsewhere | :placeholder => "the picture isn't a file of this site"
+    :elsewhere(_) | :placeholder => "the picture isn't a file of this site"
     :missing => "the tag has no src"
   }
 
@@ -88,6 +88,14 @@ fn warnings_for_listed(update: Update, named: Version, files: Catalog) -> List<T
     }
   }
 
+  lost = Set.of(update.image.offered.filter_map(source => name_if_lost(source, named)))
+  if not lost.is_empty() {
+    found.push(
+      "srcset loses {lost.keys().join(", ")}, which this ladder can't draw on; "
+        + "to join versions, list them under one name or label, with the largest in src"
+    )
+  }
+
   if not update.place.is_contained {
     found.push("{named.path} is in no listed container, so it's taken to fill the screen")
   } else if named.width < update.place.width
@@ -98,6 +106,15 @@ fn warnings_for_listed(update: Update, named: Version, files: Catalog) -> List<T
   }
 
   found
+}
+
+// Returns the name of a file in the old `srcset`, if `named`'s ladder can't draw on it.
+fn name_if_lost(source: Source, named: Version) -> Text? {
+  match source {
+    :listed(version, _) => if ladder.can_draw_on(named, version) { none } else { version.path }
+    :unlisted(name) | :elsewhere(name) => name
+    :placeholder | :missing => none
+  }
 }
 
 fn tally(original: [u8], updates: [Update]) -> Text {
