@@ -282,3 +282,86 @@ test "whatever fails, a page is the old one or the new one" with scenarios {
 test "two runs at once act as if one ran after the other" with scenarios {
   with_site(() => check_concurrent("{lists} index.html", "{lists} index.html"))
 }
+
+// The owner's own pages, with her lists.
+
+const her_files = """
+  path,width,height,bytes
+  img/harbor.jpg,2400,1600,900000
+  img/harbor-1600.jpg,1600,1067,400000
+  img/harbor-1500.jpg,1500,1000,380000
+  img/harbor-800.jpg,800,533,120000
+  spacer.gif,1,1,43
+  logo.png,200,50,3000
+  """
+
+const harbor_srcset =
+  `srcset="img/harbor-800.jpg 800w, img/harbor-1600.jpg 1600w, img/harbor.jpg 2400w"`
+
+const harbor_dimensions = `width="2400" height="1600"`
+const main_sizes = `sizes="(max-width: 1200px) 100vw, 1200px"`
+const eager = `loading="eager"`
+
+// Puts each tag on a line of its own, and expects a run to give its pair, and the next to keep
+// that.
+fn expect_tags(tags: [(Text, Text)], exit_code: u8, ladder_warnings: Size) {
+  write_file("files.csv", her_files)
+  write_file("containers.csv", "container,width\nmain,1200\n")
+  write_file("index.html", "<main>{tags.map(pair => copy pair.0).join("\n")}")
+  for warning_count in [ladder_warnings, 0] {
+    outcome = run_command("{lists} --screen-height 20 index.html")
+    expect (outcome.exit_code, outcome.stderr.count(": srcset ")) == (exit_code, warning_count)
+    expect read_file("index.html") == "<main>{tags.map(pair => copy pair.1).join("\n")}"
+  }
+}
+
+test "her copied tag loses the harbor's ladder, and a tag with no src keeps it" with scenarios {
+  start = `<img src="img/new.jpg" alt="New" ` + harbor_dimensions
+  no_src = `<img srcset="img/harbor-800.jpg 800w" sizes="50vw" loading="eager">`
+  tags: List<(Text, Text)> = [
+    (no_src, no_src),
+    ("{start} {harbor_srcset} {main_sizes} {eager}>", "{start} {eager}>"),
+  ]
+  with_site(() => expect_tags(tags, exit_code: 1, ladder_warnings: 1))
+}
+
+test "her tag for another site only loses a ladder that has a listed file" with scenarios {
+  copied = `<img src="https://example.org/new.jpg"`
+  mixed = `sizes="50vw" srcset="https://example.org/new.jpg 2400w,/img/harbor-800.jpg?v=2 800w"`
+  remote =
+    `<img src="https://example.org/b.jpg" srcset="https://example.org/b-800.jpg 800w" sizes="50vw"`
+  placeholder =
+    `<img src="data:image/gif;base64,R0lGOD" srcset="img/harbor-800.jpg 800w" sizes="50vw"`
+  tags: List<(Text, Text)> = [
+    ("{copied} {mixed} alt='a > b'>", "{copied} alt='a > b' {eager}>"),
+    ("{remote}>", "{remote} {eager}>"),
+    ("{placeholder}>", "{placeholder} {eager}>"),
+  ]
+
+  with_site(() => expect_tags(tags, exit_code: 0, ladder_warnings: 1))
+}
+
+test "her first photograph loads at once, after a lightbox, a counter and a spacer" with scenarios {
+  counter = `<img src="https://example.org/count.gif" width="1" height="1"`
+  spacer = `width="1" height="1" srcset="spacer.gif 1w" sizes="(max-width: 1px) 100vw, 1px"`
+  logo = `width="200" height="50" srcset="logo.png 200w" sizes="(max-width: 200px) 100vw, 200px"`
+  harbor = "{harbor_dimensions} {harbor_srcset} {main_sizes}"
+  tags: List<(Text, Text)> = [
+    ("<img id=zoom>", "<img id=zoom {eager}>"),
+    ("{counter}><p>An introduction.</p>", "{counter} {eager}><p>An introduction.</p>"),
+    ("<img src=spacer.gif>", "<img src=spacer.gif {spacer} {eager}>"),
+    ("<img src=img/harbor.jpg>", "<img src=img/harbor.jpg {harbor} {eager}>"),
+    ("<img src=logo.png>", "<img src=logo.png {logo} loading=\"lazy\">"),
+  ]
+
+  with_site(() => expect_tags(tags, exit_code: 1, ladder_warnings: 0))
+}
+
+test "her srcset over two lines, or ending in =, is replaced with no warning" with scenarios {
+  value =
+    each("img/harbor-1500.jpg 1500w,\n  img/harbor.jpg 2400w", "data:image/gif;base64,R0lGOD==")
+  start = `<img src="img/harbor.jpg"`
+  written = "{start} srcset=\"{value}\" alt=\"Dawn\">"
+  mended = "{start} {harbor_srcset} alt=\"Dawn\" {harbor_dimensions} {main_sizes} {eager}>"
+  with_site(() => expect_tags([(written, mended)], exit_code: 0, ladder_warnings: 0))
+}

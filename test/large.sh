@@ -28,6 +28,24 @@ grep -qx "gallery.html: updated 20,000 of 20,000 image tags" out
 [ "$(grep -c 'srcset="[^ ]* 450w, [^ ]* 900w, [^ ]* 1800w"' gallery.html)" = $pictures ]
 sed 's/ width=[^>]*>/>/' gallery.html | cmp - original.html
 
+# Every tag is copied, and pointed at a picture that isn't listed.
+sed 's/src="img/src="new/' gallery.html > copied.html
+code=0
+"$PROGRAM" $lists copied.html > out 2> err || code=$?
+[ $code = 1 ]
+[ "$(grep -c 'srcset and sizes are removed' err)" = $pictures ]
+sed 's/src="img/src="new/; s/ srcset=.* loading=/ loading=/' gallery.html | cmp - copied.html
+
+# One warning names every file of a very long srcset.
+awk 'BEGIN {
+  printf "<main><img src=img/p0-3600.jpg srcset=\""
+  for (i = 0; i < 100000; i++) printf "old%d.jpg %dw, ", i, i
+  print "\">"
+}' > long.html
+
+"$PROGRAM" $lists long.html > out 2> err
+[ "$(grep -o 'old[0-9]*\.jpg' err | wc -l)" -eq 100000 ]
+
 # Deep nesting, stray end tags and a tag with very many attributes mustn't take quadratic time.
 awk 'BEGIN {
   for (i = 0; i < 200000; i++) printf "<main><span><li></b>"
