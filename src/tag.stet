@@ -157,11 +157,6 @@ pub fn without_ladder(tag: [u8]) -> List<u8> {
   // Removing one may uncover a repeat of it, or take away the typo that kept the other.
   var written = copy tag
   loop {
-    invariant is_retouched(tag, written)
-    invariant every other: Attribute {
-      other is :srcset | :sizes or value_in(written, other) == value_in(tag, other)
-    }
-
     written = without(written, :srcset) else without(written, :sizes) else return written
   }
 }
@@ -328,10 +323,7 @@ fn has_tag_end(value: [u8]) -> Bool {
   claim if result and not value.contains("image/svg") { shows_missing_quote(value) }
 
   var depth = 0
-  for at, byte in value {
-    invariant depth
-      == value[..at].count(each => each == '(') - value[..at].count(each => each == ')')
-
+  for byte in value {
     if byte == '>' and depth <= 0 { return true }
     if byte == '(' { depth += 1 }
     if byte == ')' { depth -= 1 }

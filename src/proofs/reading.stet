@@ -156,12 +156,8 @@ proof fn starts_stay(a: [u8], b: [u8], starts: [Size]) {
   if starts.last() is some(last) {
     earlier = starts[..starts.size - 1]
     prove attribute_at(b, last) == attribute_at(a, last)
-    run_stays(a, b, stop(a, starts), stop(a, earlier), :spaces)
     run_stays(a, b, stop(a, starts), stop(a, earlier), :separators)
-    if earlier.last() is some(previous) {
-      awaits_at_end(a, previous)
-      attribute_stays(a, b, previous)
-    }
+    if earlier.last() is some(previous) { attribute_stays(a, b, previous) }
 
     starts_stay(a, b, earlier)
   }
@@ -249,8 +245,6 @@ pub proof fn cut(tag: [u8], starts: [Size], from: Int, to: Int, changed: [u8]) {
   starts_stay(tag, changed, starts)
   split(changed, starts)
   prove every at in end..from { continues(:separators, changed[at]) }
-  prove run_end(changed, end, :separators) == run_end(changed, from, :separators)
-  prove read_from(changed, end) == read_from(changed, from)
   reading_moves(tag, to, changed, from - to)
 }
 
