@@ -1,22 +1,23 @@
 # Notes
 
 ## Open questions
-- **Does rule 9 cover a tag whose `src` is missing, blank or a `data:` placeholder?** It's taken not to,
-  since such a `src` names no picture. Its `srcset` stays, and no warning says to mend it by hand.
+None.
 
 ## Rules that must always hold
 1. A visitor never gets another picture, or another crop, in place of the one that I chose.
 2. Every width that's written on my page is the one that my file list gives for that file.
 3. My captions, alternative text, other attributes and all the rest of the page keep their bytes.
 4. A page's first real picture always loads immediately, and so does any that's estimated to begin on
-   the first screen.
+   the first screen of any of my screens.
 5. A ladder has no near duplicates, and leaves out no size that would be useful.
 6. A page is never left half written, and a dry run writes nothing.
 7. Running it again changes nothing.
 8. In a tag with no typo and every value in quotes, an old value is never left behind a new one.
 9. An image tag never offers another listed picture than the one that its `src` names, unless a warning
-   says to mend it by hand.
+   says to mend it by hand. A missing, blank or `data:` src names no picture, so its `srcset` stays.
 10. Removing an attribute changes no other attribute, and none of my words.
+11. Where a container has `up_to` rows, `sizes` gives its pictures' width to within a pixel, on a screen
+    of any width.
 
 ## Other rules
 - A tag whose file isn't listed, or is on another site, only gets `loading`, and a warning. Its own
@@ -41,20 +42,32 @@
 - A full address is taken to be on another site, even if the site is her own. With
   `<base href="https://…">`, every tag only gets `loading`, and a warning.
 - A picture with no smaller version still gets a `srcset`, of one file.
-- `sizes` is the container's width, or the named file's if that's less or there's no container.
+- If the nearest container has only a plain row, `sizes` is a column's width, or the named file's if
+  that's less. With no container it's the named file's, and the ladder is for the widest screen.
+- If it has `up_to` rows, `sizes` has an entry for each stretch of screens on which the picture grows or
+  stays fixed, narrowest first. The screen on which it reaches its fixed width counts as growing. An
+  entry with the next one's size is left out. The ladder, and the warning that `src` is too narrow, go by
+  the widest that a column gets on any screen.
 - A version's address is relative if `src` is, follows the page's `<base>`, and keeps the query or
   fragment of `src`. Paths are matched with their case, and with their accents encoded as they are.
 - `.jpg` and `.jpeg` are one format. Of two smaller versions with one width, the lighter is offered.
-- If several rows match an element, the most specific wins, and then the last, as in CSS. A row for
+- If several plain rows match an element, the most specific wins, and then the last, as in CSS. A row for
   `body` applies even if the page leaves out that tag.
+- An `up_to` row belongs to the plain row with the same name, with its classes in the same order. It
+  takes nothing from that row, so a blank `columns` is 1. A container with no plain row is reported at
+  its first line, and a repeated `up_to` at its second.
 - Hidden pictures (`hidden`, an inline `display: none`, `<template>`, `<noscript>`, a closed `<dialog>`
   or `<details>`, a video's fallback) take no room. Their ladders and `sizes` follow their containers,
   hidden or not.
 - Nothing is lazy until after the first real picture that's shown. A tag with a missing or blank `src`
   isn't one. Nor is one whose width and height are each 0 or 1, by the file list if it's listed, or else
   by its own attributes, where `1%` isn't 1. A logo is one.
+- Each screen is estimated by itself, with the rows that apply on it, and a tag is only lazy if it would
+  be on all of them. A row of one column isn't a grid, so small pictures may share a line in it.
+- `--also-screen` takes digits, a small `x` and digits, with no sign or space. Naming a screen twice is
+  harmless, and no warning is repeated for another screen.
 - For the estimate, a container that's wider than the screen shrinks to it. Its pictures' ladders and
-  `sizes` still follow its listed width.
+  `sizes` still follow its listed rows.
 - Text is estimated at 8 pixels a character and 24 a line. Pictures share a line while they fit, and
   so do listed elements that aren't blocks, such as links and table cells. Players, drawings, frames and
   text boxes take no room.
