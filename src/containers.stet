@@ -6,36 +6,89 @@ import ./sheet
 
 pub type Columns = Int where 1 <= it <= 1_000_000, "must be from 1 to 1,000,000"
 
-// A container with several columns is a grid, whose children are laid out that many to a row.
-pub data Container { width: Pixels, columns: Columns = 1 }
+// A container with several columns is a grid, whose children are laid out that many to a line.
+pub data Row { width: Pixels, columns: Columns = 1 }
 
-pub fn Container.column_width(self) -> Pixels { @width.ceil_div(@columns) }
+pub fn Row.column_width(self) -> Pixels { @width.ceil_div(@columns) }
+
+// A row for screens that are at most `up_to` wide.
+pub data NarrowRow { up_to: Pixels, row: Row }
+
+pub type NarrowRows = List<NarrowRow>
+  where every at in 1..it.size { it[at - 1].up_to < it[at].up_to }
+
+pub data Container { plain: Row, narrow: NarrowRows = [] }
+
+pub fn Container.row_on(self, screen_width: Int) -> Row {
+  // It's the row with the smallest `up_to` that's at least the screen's width, or else the plain
+  // one.
+  claim every fitting in @narrow {
+    if screen_width <= fitting.up_to
+        and not @narrow.any(other => screen_width <= other.up_to < fitting.up_to) {
+      result == fitting.row
+    }
+  }
+
+  claim if @narrow.all(each => each.up_to < screen_width) { result == @plain }
+
+  @narrow.first_where(each => screen_width <= each.up_to)?.row else @plain
+}
 
 // A CSS selector for one element, such as `main`, `#hero` or `div.gallery.wide`.
 data Selector { name: Text?, ids: List<Text>, classes: List<Text> }
 
-data Rule { selector: Selector, container: Container }
+data Rule { selector: Selector, container: Frozen<Container> }
 
 pub type Containers { rules: List<Rule> }
 
-data Row { container: Text, width: Pixels, columns: Columns? }
-Row is csv.Csv
+data Cells { container: Text, width: Pixels, columns: Columns?, up_to: Pixels? }
+Cells is csv.Csv
+
+// A container's narrow rows as they're read, with the line and the name that the first one has.
+data Draft { line: Int, name: Text, by_up_to: Map<Pixels, Row> = Map() }
+
+fn Draft.narrow_rows(self) -> NarrowRows {
+  @by_up_to.map((up_to, row) => NarrowRow { up_to, row }).sorted_by(each => each.up_to)
+}
 
 pub fn parse(text: Str) -> Containers {
-  var rules = List<Rule>()
-  for (line, row) in sheet.rows<Row>(text, optional: ["columns"]) {
-    selector = parse_selector(row.container) else fail sheet.Invalid {
+  var plain_rows = Map<Selector, Row>(), drafts = Map<Selector, Draft>()
+  for (line, cells) in sheet.rows<Cells>(text, optional: ["columns", "up_to"]) {
+    selector = parse_selector(cells.container) else fail sheet.Invalid {
       line,
       message: "a container is named like main, #hero, .gallery or div.gallery",
     }
 
-    if rules.any(rule => rule.selector == selector) {
-      fail sheet.Invalid { line, message: "{row.container} is listed twice" }
-    }
+    row = Row { width: cells.width, columns: cells.columns else 1 }
+    if cells.up_to is some(up_to) {
+      edit draft = drafts.get_or_insert(selector, Draft { line, name: cells.container })
+      if draft.by_up_to.has(up_to) {
+        fail sheet.Invalid { line, message: "{cells.container} is listed twice with up_to {up_to}" }
+      }
 
-    container = Container { width: row.width, columns: row.columns else 1 }
-    rules.push(Rule { selector, container })
+      draft.by_up_to[up_to] = row
+    } else {
+      if plain_rows.has(selector) {
+        fail sheet.Invalid { line, message: "{cells.container} is listed twice" }
+      }
+
+      plain_rows[selector] = row
+    }
   }
+
+  for selector, draft in drafts {
+    if not plain_rows.has(selector) {
+      fail sheet.Invalid {
+        line: draft.line,
+        message: "{draft.name} needs a row with a blank up_to",
+      }
+    }
+  }
+
+  var rules = plain_rows.map((selector, plain) => {
+    narrow = if drafts.get(selector) is some(draft) { draft.narrow_rows() } else { [] }
+    Rule { selector, container: Frozen.of(Container { plain, narrow }) }
+  })
 
   // As in CSS, the most specific rule wins, and then the last.
   rules.sort_by(rule => {
@@ -45,7 +98,8 @@ pub fn parse(text: Str) -> Containers {
   Containers { rules }
 }
 
-pub fn Containers.find(self, element: html.Tag) -> Container? {
+// A container is frozen so that each element and picture in it can keep it without a copy.
+pub fn Containers.find(self, element: html.Tag) -> Frozen<Container>? {
   @rules.last_where(rule => rule.selector.matches(element))?.container
 }
 

@@ -5,7 +5,7 @@
 import html
 import html/appearance
 import ./catalog { Pixels }
-import ./containers { Container, Containers }
+import ./containers { Containers, Row }
 import ./outline { Event }
 
 // These suit a browser's default type.
@@ -27,12 +27,12 @@ pub fn places(
 ) -> List<Place> {
   claim result.size == outline.image_elements(events).size
 
-  var layout = Layout.new(screen_width, containers.find(html.Tag { name: "body" }))
+  var layout = Layout.new(screen_width, containers.find(html.Tag { name: "body" })?.plain)
   var found = List<Place>()
   for event in events {
     match event {
       :open(element) => {
-        listed = containers.find(element.tag)
+        listed = containers.find(element.tag)?.plain
         layout.open(element.tag, listed)
         if element.is_image() {
           found.push(layout.add_picture(dimensions[found.size], listed))
@@ -49,7 +49,7 @@ pub fn places(
 // The screen, a listed container, or a cell of a grid. Its contents fill lines from the top down.
 // `width` is less than the container's if the screen is too narrow for that.
 type Area {
-  container: Container,
+  container: Row,
   width: Pixels,
   is_contained: Bool,
   line_top: Int,
@@ -115,20 +115,20 @@ type Layout {
 }
 
 // `body` is the container list's row for it, which applies even if the page leaves out that tag.
-fn Layout.new(screen_width: Pixels, body: Container?) -> Layout {
-  container = body else Container { width: screen_width }
+fn Layout.new(screen_width: Pixels, body: Row?) -> Layout {
+  container = body else Row { width: screen_width }
   width = min(container.width, screen_width)
   area = Area { container, width, is_contained: body is not none, line_top: 0 }
   Layout { screen_width, area }
 }
 
 // Returns how wide an element in the current area can be on this screen.
-fn Layout.room_for(self, listed: Container?) -> Pixels {
+fn Layout.room_for(self, listed: Row?) -> Pixels {
   min(listed?.width else @area.column_width(), @screen_width)
 }
 
 // `listed` is the element's row in the container list.
-fn Layout.open(edit self, element: html.Tag, listed: Container?) {
+fn Layout.open(edit self, element: html.Tag, listed: Row?) {
   role = @role_of(element, listed)
   @roles.push(role)
   match role {
@@ -162,9 +162,9 @@ fn Layout.close(edit self) {
   }
 }
 
-fn Layout.enter_area(edit self, listed: Container?, top: Int) {
+fn Layout.enter_area(edit self, listed: Row?, top: Int) {
   inner = Area {
-    container: listed else Container { width: @area.container.column_width() },
+    container: listed else Row { width: @area.container.column_width() },
     width: @room_for(listed),
     is_contained: @area.is_contained or listed is not none,
     line_top: top,
@@ -186,7 +186,7 @@ fn Layout.add_text(edit self, characters: Size) {
 
 // Places the picture whose element has just been opened. It's shrunk to fit, but never stretched,
 // and it takes no room if its dimensions aren't known.
-fn Layout.add_picture(edit self, dimensions: Dimensions?, listed: Container?) -> Place {
+fn Layout.add_picture(edit self, dimensions: Dimensions?, listed: Row?) -> Place {
   width = listed?.width else @area.container.column_width()
   var top = @area.line_top
   if not @is_hidden() and dimensions is some(natural) {
@@ -202,7 +202,7 @@ fn Layout.is_hidden(self) -> Bool { @roles.last() is some(:hidden) }
 
 fn Layout.is_grid(self) -> Bool { @area.container.columns > 1 }
 
-fn Layout.role_of(self, element: html.Tag, listed: Container?) -> Role {
+fn Layout.role_of(self, element: html.Tag, listed: Row?) -> Role {
   if @is_hidden() or takes_no_room(element) { return :hidden }
   if @is_grid() {
     return if element.name is "br" | "html" | "head" { :in_line } else { :area }
