@@ -9,7 +9,9 @@ pub type Columns = Int where 1 <= it <= 1_000_000, "must be from 1 to 1,000,000"
 // A container with several columns is a grid, whose children are laid out that many to a line.
 pub data Row { width: Pixels, columns: Columns = 1 }
 
-pub fn Row.column_width(self) -> Pixels { @width.ceil_div(@columns) }
+fn Row.column_width(self, screen_width: Pixels) -> Pixels {
+  min(@width, screen_width).ceil_div(@columns)
+}
 
 // A row for screens that are at most `up_to` wide.
 pub data NarrowRow { up_to: Pixels, row: Row }
@@ -32,6 +34,34 @@ pub fn Container.row_on(self, screen_width: Int) -> Row {
   claim if @narrow.all(each => each.up_to < screen_width) { result == @plain }
 
   @narrow.first_where(each => screen_width <= each.up_to)?.row else @plain
+}
+
+// Whether a column is at most `pixels` wide on this screen.
+spec fn Container.has_column_within(self, pixels: Int, screen_width: Int) -> Bool {
+  row = @row_on(screen_width)
+  min(screen_width, row.width) <= pixels * row.columns
+}
+
+// Returns the widest that a column gets on any screen, rounded up.
+pub fn Container.widest_column(self) -> Pixels {
+  claim every screen_width: Int { @has_column_within(result, screen_width) }
+  claim any screen_width: Int { not @has_column_within(result - 1, screen_width) }
+
+  var widest = @plain.column_width(@plain.width)
+  for each in @narrow { widest = max(widest, each.row.column_width(each.up_to)) }
+  widest
+}
+
+// Returns these rows as they apply to a picture that they name themselves.
+pub fn Container.as_one_column(self) -> Container {
+  claim every screen_width: Int {
+    result.row_on(screen_width) == Row { width: @row_on(screen_width).width, columns: 1 }
+  }
+
+  Container {
+    plain: Row { width: @plain.width },
+    narrow: @narrow.map(each => NarrowRow { ..each, row: Row { width: each.row.width } }),
+  }
 }
 
 // A CSS selector for one element, such as `main`, `#hero` or `div.gallery.wide`.

@@ -25,7 +25,7 @@ test "the most specific row wins, and then the last" {
 
 test "a grid's width is shared among its columns" {
   grids = parse("container,width,columns\n.grid,1000,3\nmain,800,\n")
-  expect grids.rules.map(rule => Int(rule.container.plain.column_width())) == [800, 334]
+  expect grids.rules.map(rule => Int(rule.container.widest_column())) == [800, 334]
 }
 
 test "a mistake is reported with its line" {
@@ -77,4 +77,16 @@ test "a narrow row's mistake is reported with its line" {
   expect complaint("p,9,,\np,9,,{each("600px", "37.5")}", full_header)
     .starts_with("line 3: up_to: ")
   expect complaint("p,9,,\np,9,,1\np,9,,1000000", full_header) == ""
+}
+
+test "the widest column may be on any screen" {
+  (rows, width) = each(
+    ("p,1200,3,\np,1200,2,900\np,1200,1,600", 600),
+    ("p,1200,3,\np,1200,2,901", 451),
+    ("p,1200,3,\np,500,1,900", 500),
+    ("p,300,,\np,150,,700", 300),
+    ("p,300,,\np,150,,1000000", 300),
+  )
+
+  expect container_of(rows).widest_column() == width
 }

@@ -5,7 +5,7 @@
 import html
 import html/appearance
 import ./catalog { Pixels }
-import ./containers { Containers, Row }
+import ./containers { Columns, Container, Containers }
 import ./outline { Event }
 
 // These suit a browser's default type.
@@ -14,9 +14,9 @@ const text_line_height = 24
 
 pub data Dimensions { width: Pixels, height: Pixels }
 
-// Where a picture begins. `width` is the room that the container list gives it, or the screen's if
-// it's in no listed container.
-pub data Place { top: Int, width: Pixels, is_contained: Bool, is_shown: Bool }
+// Where a picture begins on one screen. `container` is the nearest listed one, and `width` is the
+// most room that it gives the picture on any screen, or this screen's width if there's none.
+pub data Place { top: Int, width: Pixels, container: Frozen<Container>?, is_shown: Bool }
 
 // Returns the place of each `img` among `events`. `dimensions` has an item for each of them too.
 pub fn places(
@@ -27,12 +27,12 @@ pub fn places(
 ) -> List<Place> {
   claim result.size == outline.image_elements(events).size
 
-  var layout = Layout.new(screen_width, containers.find(html.Tag { name: "body" })?.plain)
+  var layout = Layout.new(screen_width, containers.find(html.Tag { name: "body" }))
   var found = List<Place>()
   for event in events {
     match event {
       :open(element) => {
-        listed = containers.find(element.tag)?.plain
+        listed = containers.find(element.tag)
         layout.open(element.tag, listed)
         if element.is_image() {
           found.push(layout.add_picture(dimensions[found.size], listed))
@@ -47,11 +47,12 @@ pub fn places(
 }
 
 // The screen, a listed container, or a cell of a grid. Its contents fill lines from the top down.
-// `width` is less than the container's if the screen is too narrow for that.
+// `container` is the nearest listed one, and `width` and `columns` are as they are on this screen.
 type Area {
-  container: Row,
+  container: Frozen<Container>? = none,
   width: Pixels,
-  is_contained: Bool,
+  columns: Columns = 1,
+  is_plain_grid: Bool = false,
   line_top: Int,
   line_height: Int = 0,
   line_width: Int = 0,
@@ -60,7 +61,7 @@ type Area {
 
 fn Area.bottom(self) -> Int { @line_top + @line_height }
 
-fn Area.column_width(self) -> Pixels { @width.ceil_div(@container.columns) }
+fn Area.column_width(self) -> Pixels { @width.ceil_div(@columns) }
 
 fn Area.end_line(edit self) {
   @line_top = @bottom()
@@ -71,7 +72,7 @@ fn Area.end_line(edit self) {
 
 // Returns the top of the next cell. An area that isn't a grid has one cell to a line.
 fn Area.start_cell(edit self) -> Int {
-  if @container.columns == 1 or @cells_in_line == @container.columns { @end_line() }
+  if @columns == 1 or @cells_in_line == @columns { @end_line() }
   @cells_in_line += 1
   @line_top
 }
@@ -80,7 +81,7 @@ fn Area.extend_line(edit self, bottom: Int) { @line_height = max(@line_height, b
 
 fn Area.end_cell(edit self, bottom: Int) {
   @extend_line(bottom)
-  if @container.columns == 1 { @end_line() }
+  if @columns == 1 { @end_line() }
 }
 
 // Puts a box beside what's on the line if it fits there, and returns its top.
@@ -114,21 +115,21 @@ type Layout {
   roles: List<Role> = [],
 }
 
-// `body` is the container list's row for it, which applies even if the page leaves out that tag.
-fn Layout.new(screen_width: Pixels, body: Row?) -> Layout {
-  container = body else Row { width: screen_width }
-  width = min(container.width, screen_width)
-  area = Area { container, width, is_contained: body is not none, line_top: 0 }
-  Layout { screen_width, area }
+// `body` is the container list's entry for it, which applies even if the page leaves out that tag.
+fn Layout.new(screen_width: Pixels, body: Frozen<Container>?) -> Layout {
+  var layout = Layout { screen_width, area: Area { width: screen_width, line_top: 0 } }
+  layout.enter_area(body, 0)
+  layout
 }
 
 // Returns how wide an element in the current area can be on this screen.
-fn Layout.room_for(self, listed: Row?) -> Pixels {
-  min(listed?.width else @area.column_width(), @screen_width)
+fn Layout.room_for(self, listed: Frozen<Container>?) -> Pixels {
+  container = listed else return @area.column_width()
+  min(container.row_on(@screen_width).width, @screen_width)
 }
 
-// `listed` is the element's row in the container list.
-fn Layout.open(edit self, element: html.Tag, listed: Row?) {
+// `listed` is the element's entry in the container list.
+fn Layout.open(edit self, element: html.Tag, listed: Frozen<Container>?) {
   role = @role_of(element, listed)
   @roles.push(role)
   match role {
@@ -162,12 +163,16 @@ fn Layout.close(edit self) {
   }
 }
 
-fn Layout.enter_area(edit self, listed: Row?, top: Int) {
-  inner = Area {
-    container: listed else Row { width: @area.container.column_width() },
+fn Layout.enter_area(edit self, listed: Frozen<Container>?, top: Int) {
+  var inner = Area {
+    container: listed else @area.container,
     width: @room_for(listed),
-    is_contained: @area.is_contained or listed is not none,
     line_top: top,
+  }
+
+  if listed is some(container) {
+    inner.columns = container.row_on(@screen_width).columns
+    inner.is_plain_grid = container.plain.columns > 1
   }
 
   @outer_areas.push(replace(edit @area, inner))
@@ -186,26 +191,32 @@ fn Layout.add_text(edit self, characters: Size) {
 
 // Places the picture whose element has just been opened. It's shrunk to fit, but never stretched,
 // and it takes no room if its dimensions aren't known.
-fn Layout.add_picture(edit self, dimensions: Dimensions?, listed: Row?) -> Place {
-  width = listed?.width else @area.container.column_width()
+fn Layout.add_picture(edit self, dimensions: Dimensions?, listed: Frozen<Container>?) -> Place {
   var top = @area.line_top
   if not @is_hidden() and dimensions is some(natural) {
     shown_width = min(natural.width, @room_for(listed))
     top = @area.add_inline(shown_width, natural.height * shown_width / natural.width)
   }
 
-  is_contained = @area.is_contained or listed is not none
-  Place { top, width, is_contained, is_shown: not @is_hidden() }
+  container = listed.map(own => Frozen.of(own.as_one_column())) else @area.container
+  width = container.map(nearest => nearest.widest_column()) else @screen_width
+  Place { top, width, container, is_shown: not @is_hidden() }
 }
 
 fn Layout.is_hidden(self) -> Bool { @roles.last() is some(:hidden) }
 
-fn Layout.is_grid(self) -> Bool { @area.container.columns > 1 }
+fn Layout.is_grid(self) -> Bool { @area.columns > 1 }
 
-fn Layout.role_of(self, element: html.Tag, listed: Row?) -> Role {
+fn Layout.role_of(self, element: html.Tag, listed: Frozen<Container>?) -> Role {
   if @is_hidden() or takes_no_room(element) { return :hidden }
+
+  // These are never cells. Whether their own rows apply mustn't depend on the screen.
+  if element.name is "html" | "head" {
+    return if listed is none or @area.is_plain_grid { :in_line } else { :area_in_line }
+  }
+
   if @is_grid() {
-    return if element.name is "br" | "html" | "head" { :in_line } else { :area }
+    return if element.name == "br" { :in_line } else { :area }
   }
 
   if element.name == "br" { return :block }

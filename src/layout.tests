@@ -11,6 +11,8 @@ fn placed(page: Str, rows: Str = listed, screen_width: Pixels = 1500) -> List<Pl
   places(outline.events(page), dimensions, containers.parse(rows), screen_width)
 }
 
+fn Place.is_contained(self) -> Bool { @container is not none }
+
 fn tops(page: Str) -> List<Int> { placed(page).map(place => place.top) }
 
 fn widths(page: Str) -> List<Int> { placed(page).map(place => Int(place.width)) }
@@ -22,8 +24,8 @@ test "pictures are shrunk to their container, and never stretched" {
 test "a picture has the width of the nearest listed container" {
   expect widths("<main><p><img><p class=small><a><img></a><p><img class=small></main><img>")
     == [600, 150, 150, 1500]
-  expect placed("<main><img></main><img>").map(place => place.is_contained) == [true, false]
-  expect placed("<img class=small>")[0].is_contained
+  expect placed("<main><img></main><img>").map(place => place.is_contained()) == [true, false]
+  expect placed("<img class=small>")[0].is_contained()
   expect placed("<img>", "container,width\nbody,700")[0].width == 700
 }
 
@@ -36,8 +38,8 @@ test "a container shrinks to a narrower screen, but its pictures keep its listed
     ("<img><img>", 80, 700),
   )
 
-  expect placed(page, "{listed}\nbody,700,", 120).last()
-    == Place { top, width, is_contained: true, is_shown: true }
+  last = placed(page, "{listed}\nbody,700,", 120).last() else panic("the page has a picture")
+  expect last.top == top and last.width == width and last.is_contained() and last.is_shown
 }
 
 test "pictures share a line until it's full or a block ends it" {
@@ -105,7 +107,8 @@ test "what's hidden takes no room" {
 test "a hidden picture still has the width of its own container" {
   expect widths("<div class=grid><figure><img><dialog><main><img></dialog><img>") == [300, 600, 300]
   expect widths("<div class=grid hidden><img></div><details><p class=small><img>") == [300, 150]
-  expect placed("<dialog class=small><img></dialog><dialog><img>").map(place => place.is_contained)
+  expect placed("<dialog class=small><img></dialog><dialog><img>")
+      .map(place => place.is_contained())
     == [true, false]
 }
 
@@ -138,7 +141,7 @@ test "each picture has the width of its nearest container, whatever is hidden" (
     }
   }
 
-  expect placed(page).map(place => (Int(place.width), place.is_contained)) == expected
+  expect placed(page).map(place => (Int(place.width), place.is_contained())) == expected
 }
 
 // Two ways to write what a browser lays out alike.
@@ -164,4 +167,53 @@ test "pages that a browser lays out alike have their pictures in the same places
   start = "<html><head><meta><title>Oslo</title></head>{if has_body_tag { "<body>" } else { "" }}"
   expect placed(start + pieces.map(piece => piece.longer).join(""), rows)
     == placed(pieces.map(piece => piece.plain).join(""), rows)
+}
+
+const responsive = """
+  container,width,columns,up_to
+  main,600,,
+  .grid,900,3,
+  .grid,900,2,800
+  .grid,450,,500
+  .small,150,,
+  .small,600,2,300
+  """
+
+test "a page is laid out with the rows that apply on the screen" {
+  (screen_width, expected) = each(
+    (Pixels(801), [0, 0, 0, 178]),
+    (Pixels(800), [0, 0, 266, 266]),
+    (Pixels(501), [0, 0, 167, 167]),
+    (Pixels(500), [0, 300, 600, 900]),
+  )
+
+  found = placed("<div class=grid>{"<img>".repeat(4)}", responsive, screen_width)
+  expect found.map(place => place.top) == expected
+  expect found.all(place => place.width == 450)
+}
+
+test "a row that names a picture itself is one column" {
+  found = placed("<img class=small><img class=small>", responsive, 300)
+  expect found.map(place => (place.top, Int(place.width))) == [(0, 300), (200, 300)]
+}
+
+test "a listed html element is the nearest container on every screen, or on none" {
+  (body, width) = each(("body,800,,\nbody,800,2,500", 700), ("body,800,2,\nbody,800,,500", 500))
+  screen_width = Pixels(each(500, 501))
+  expect placed("<html><img>", "{responsive}\nhtml,700,,\n{body}", screen_width)[0].width == width
+}
+
+test "a screen's estimate is that of a list with just its rows" (pieces: List<Alike>) {
+  page = pieces.map(piece => piece.longer).join("")
+  usual = placed(page, responsive).map(place => place.container)
+  for (screen_width, rows) in [
+    (Pixels(801), ".grid,900,3\n.small,150,"),
+    (Pixels(800), ".grid,900,2\n.small,150,"),
+    (Pixels(300), ".grid,450,\n.small,600,2"),
+  ] {
+    found = placed(page, responsive, screen_width)
+    plain = placed(page, "container,width,columns\nmain,600,\n{rows}", screen_width)
+    expect found.map(place => place.top) == plain.map(place => place.top)
+    expect found.map(place => place.container) == usual
+  }
 }

@@ -1,5 +1,5 @@
 fn shown(top: Int) -> Candidate {
-  Candidate { place: Place { top, width: 600, is_contained: true, is_shown: true }, is_real: true }
+  Candidate { place: Place { top, width: 600, container: none, is_shown: true }, is_real: true }
 }
 
 fn hidden(top: Int) -> Candidate {

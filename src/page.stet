@@ -310,6 +310,6 @@ fn srcset(rungs: [Version], src: Address) -> Text {
 // Under `width: auto`, a browser shows a picture as wide as `sizes` says. So that's never more than
 // the named file's width, or a small picture would be stretched to fill its container.
 fn sizes(named: Version, place: Place) -> Text {
-  width = if place.is_contained { min(place.width, named.width) } else { named.width }
+  width = if place.container is not none { min(place.width, named.width) } else { named.width }
   "(max-width: {width}px) 100vw, {width}px"
 }

@@ -96,7 +96,7 @@ fn warnings_for_listed(update: Update, named: Version, files: Catalog) -> List<T
     )
   }
 
-  if not update.place.is_contained {
+  if update.place.container is none {
     found.push("{named.path} is in no listed container, so it's taken to fill the screen")
   } else if named.width < update.place.width
       and ladder.larger_version(named, files.versions_of(named.picture)) is some(larger) {
