@@ -365,3 +365,102 @@ test "her srcset over two lines, or ending in =, is replaced with no warning" wi
   mended = "{start} {harbor_srcset} alt=\"Dawn\" {harbor_dimensions} {main_sizes} {eager}>"
   with_site(() => expect_tags([(written, mended)], exit_code: 0, ladder_warnings: 0))
 }
+
+// Her pages for phones and tablets.
+
+const export_files = """
+  path,width,height,bytes
+  a.jpg,2400,1600,900000
+  a-1600.jpg,1600,1067,400000
+  a-1200.jpg,1200,800,240000
+  a-800.jpg,800,533,120000
+  a-400.jpg,400,267,35000
+  b.jpg,420,280,40000
+  """
+
+const grid_rows = ".grid,1200,3,\n.grid,1200,2,900\n.grid,1200,1,600\n"
+
+const grid_sizes = "(max-width: 600px) 100vw, (max-width: 900px) calc(100vw / 2), "
+  + "(max-width: 1200px) calc(100vw / 3), 400px"
+
+// Returns a finished tag for a.jpg, with its narrowest `rung_count` versions.
+fn finished(rung_count: Size, sizes: Str, loading: Str = "eager") -> Text {
+  rungs = [
+    "a-400.jpg 400w", "a-800.jpg 800w", "a-1200.jpg 1200w", "a-1600.jpg 1600w", "a.jpg 2400w",
+  ]
+  `<img src="a.jpg" width="2400" height="1600" `
+    + "srcset=\"{rungs[..rung_count].join(", ")}\" sizes=\"{sizes}\" loading=\"{loading}\">"
+}
+
+fn filling(width: Int) -> Text { "(max-width: {width}px) 100vw, {width}px" }
+
+const bare = `<img src="a.jpg">`
+
+fn run_on(rows: Str, page: Str, options: Str = "") -> CommandResult {
+  write_file("files.csv", export_files)
+  write_file("containers.csv", "container,width,columns,up_to\n{rows}")
+  write_file("index.html", page)
+  run_command("{lists} {options} index.html")
+}
+
+// Expects a run to turn `page` into `expected`, and the next to keep that.
+fn expect_page(rows: Str, page: Str, expected: Str, options: Str = "", warnings: Str = "") {
+  for before in [page, expected] {
+    outcome = run_on(rows, before, options)
+    expect outcome.exit_code == 0 and outcome.stderr == warnings
+    expect read_file("index.html") == expected
+  }
+}
+
+test "her grid's pictures get a size for each screen, and one outside it doesn't" with scenarios {
+  in_grid = finished(3, grid_sizes)
+  small = `<img src="b.jpg" width="420" height="280" srcset="b.jpg 420w" `
+    + `sizes="(max-width: 420px) 100vw, (max-width: 600px) 420px, `
+    + `(max-width: 840px) calc(100vw / 2), (max-width: 900px) 420px, `
+    + `(max-width: 1200px) calc(100vw / 3), 400px" loading="eager">`
+  start = `<main><div class="grid">`
+  with_site(
+    () => expect_page(
+      "main,1200,,\n{grid_rows}",
+      "{start}{finished(2, filling(400))}{in_grid}<figure><img src=\"b.jpg\"></figure></div>{bare}",
+      "{start}{in_grid}{in_grid}<figure>{small}</figure></div>{finished(5, filling(1200))}",
+    )
+  )
+}
+
+test "her sidebar, her hidden grid and her portrait follow their own rows" with scenarios {
+  rows = "aside,150,,700\naside,300,,\naside,150,,400\n.trio,1000,3,600\n.trio,1000,3,\n"
+    + ".me,200,,\n.me,900,2,500\n"
+  aside = finished(2, "(max-width: 150px) 100vw, (max-width: 700px) 150px, 300px")
+  trio = finished(2, "(max-width: 1000px) calc(100vw / 3), 334px")
+  portrait = finished(3, "(max-width: 500px) 100vw, 200px").replace("<img", "<img class=me")
+  with_site(
+    () => expect_page(
+      rows,
+      "<aside>{bare}</aside><div class=trio hidden>{bare}</div><img class=me src=\"a.jpg\">",
+      "<aside>{aside}</aside><div class=trio hidden>{trio}</div>{portrait}",
+    )
+  )
+}
+
+test "a file is too narrow if a column on any screen is wider" with scenarios {
+  with_site(() => {
+    expect run_on(grid_rows, "<div class=grid><img src=a-400.jpg>\n<img src=a-800.jpg>").stderr
+      == "index.html:1: a-400.jpg is narrower than its container; name a.jpg in src to offer more\n"
+  })
+}
+
+test "a missing plain row or a repeated up_to stops the run" with scenarios {
+  (rows, message) = each(
+    ("main,1200,,\n.grid,1200,1,600\n", "3: .grid needs a row with a blank up_to"),
+    (
+      ".grid,1200,3,\n.grid,1200,2,900\n.grid,1200,1,600\n.grid,800,2,600\n",
+      "5: .grid is listed twice with up_to 600",
+    ),
+  )
+
+  with_site(() => {
+    expect run_on(rows, home) == refused("containers.csv:{message}")
+    expect read_file("index.html") == home
+  })
+}

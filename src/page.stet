@@ -7,6 +7,7 @@ import ./ladder
 import ./layout { Dimensions, Place }
 import ./loading { Loading }
 import ./outline { Element, Event }
+import ./sizes
 import ./tag { Setting }
 
 pub data Site { catalog: Catalog, containers: Containers, screen: Dimensions }
@@ -68,7 +69,7 @@ pub fn updates(page: [u8], path: Str, site: Site) -> List<Update> {
     if update.image.source is :listed(named, src) {
       update.value(:width) == signed_decimal(named.width)
         and update.value(:height) == signed_decimal(named.height)
-        and update.value(:sizes) == sizes(named, update.place).bytes
+        and update.value(:sizes) == sizes_for(named, update.place).bytes
         and update.value(:srcset)
           == srcset(ladder_for(named, update.place, site.catalog), src).bytes
     }
@@ -125,7 +126,7 @@ fn update_for(page: [u8], image: Image, place: Place, choice: Loading, files: Ca
   claim if image.source is :listed(named, src) {
     result.value(:width) == signed_decimal(named.width)
       and result.value(:height) == signed_decimal(named.height)
-      and result.value(:sizes) == sizes(named, place).bytes
+      and result.value(:sizes) == sizes_for(named, place).bytes
       and result.value(:srcset) == srcset(ladder_for(named, place, files), src).bytes
   } else {
     every attribute: tag.Attribute {
@@ -272,7 +273,7 @@ fn settings(source: Source, place: Place, choice: Loading, files: Catalog) -> Li
     Setting { attribute: :width, value: "{named.width}" },
     Setting { attribute: :height, value: "{named.height}" },
     Setting { attribute: :srcset, value: srcset(ladder_for(named, place, files), src) },
-    Setting { attribute: :sizes, value: sizes(named, place) },
+    Setting { attribute: :sizes, value: sizes_for(named, place) },
     when,
   ]
 }
@@ -309,7 +310,11 @@ fn srcset(rungs: [Version], src: Address) -> Text {
 
 // Under `width: auto`, a browser shows a picture as wide as `sizes` says. So that's never more than
 // the named file's width, or a small picture would be stretched to fill its container.
-fn sizes(named: Version, place: Place) -> Text {
+fn sizes_for(named: Version, place: Place) -> Text {
+  if place.container is some(container) and not container.narrow.is_empty() {
+    return sizes.value(container, named.width)
+  }
+
   width = if place.container is not none { min(place.width, named.width) } else { named.width }
   "(max-width: {width}px) 100vw, {width}px"
 }
