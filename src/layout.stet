@@ -18,6 +18,45 @@ pub data Dimensions { width: Pixels, height: Pixels }
 // most room that it gives the picture on any screen, or this screen's width if there's none.
 pub data Place { top: Int, width: Pixels, container: Frozen<Container>?, is_shown: Bool }
 
+pub type Screens = List<Dimensions> where it.size > 0
+
+// A picture's place on the widest screen, and whether it begins on the first screen of any.
+pub data Estimate { place: Place, is_on_first_screen: Bool }
+
+pub fn widest(screens: Screens) -> Dimensions {
+  claim screens.has(result) and screens.all(screen => screen.width <= result.width)
+
+  screens.max_by(screen => screen.width) else panic("there's a screen")
+}
+
+// Lays the page out on each screen by itself, and returns an estimate for each `img`.
+pub fn estimates(
+  events: [Event],
+  dimensions: [Dimensions?],
+  containers: Containers,
+  screens: Screens,
+) -> List<Estimate> {
+  claim result.map(estimate => estimate.place)
+    == places(events, dimensions, containers, widest(screens).width)
+  claim every at, estimate in result {
+    estimate.is_on_first_screen == any screen in screens {
+      places(events, dimensions, containers, screen.width)[at].top < screen.height
+    }
+  }
+
+  first = widest(screens)
+  var found = places(events, dimensions, containers, first.width)
+    .map(place => Estimate { place, is_on_first_screen: place.top < first.height })
+  for screen in screens {
+    if screen == first { continue }
+    for at, place in places(events, dimensions, containers, screen.width) {
+      if place.top < screen.height { found[at].is_on_first_screen = true }
+    }
+  }
+
+  found
+}
+
 // Returns the place of each `img` among `events`. `dimensions` has an item for each of them too.
 pub fn places(
   events: [Event],

@@ -18,10 +18,28 @@ data Options {
   site: cli.File?,              // the site's top folder, if it isn't this one
   screen_width: Pixels = 1440,  // the width of the first screen
   screen_height: Pixels = 900,  // the height of the first screen
+  also_screen: List<Screen>,    // another screen to estimate, such as 390x844; may be repeated
   dry_run: Bool,                // print the tags that would change, and write nothing
 }
 
 type Pages = List<cli.File> where it.size > 0
+
+data Screen { width: Pixels, height: Pixels }
+
+Screen is Shown {
+  fn text(self) -> Text { "{@width}x{@height}" }
+}
+
+Screen is FromText {
+  misfit = "must be like 390x844, with each side from 1 to 1,000,000"
+
+  fn read(text: Str) -> Screen? {
+    (width, height) = text.cut('x')
+    Screen { width: try read_side(width), height: try read_side(try height) }
+  }
+}
+
+fn read_side(digits: Str) -> Pixels? { Pixels.of(try digits.parse_digits(10)) }
 
 Options is cli.Cli {
   pages as "PAGE",
@@ -30,6 +48,7 @@ Options is cli.Cli {
   site as "--site FOLDER",
   screen_width as "--screen-width PIXELS",
   screen_height as "--screen-height PIXELS",
+  also_screen as "--also-screen WIDTHxHEIGHT",
   dry_run as "-n --dry-run"
 }
 
@@ -75,7 +94,11 @@ fn read_site(options: Options) -> Site {
   Site {
     catalog: read_list(options.files.path(), text => catalog.parse(text)),
     containers: read_list(options.containers.path(), text => containers.parse(text)),
-    screen: Dimensions { width: options.screen_width, height: options.screen_height },
+    screens: [Dimensions { width: options.screen_width, height: options.screen_height }]
+      + options.also_screen.map(screen => Dimensions {
+        width: screen.width,
+        height: screen.height,
+      }),
   }
 }
 

@@ -464,3 +464,61 @@ test "a missing plain row or a repeated up_to stops the run" with scenarios {
     expect read_file("index.html") == home
   })
 }
+
+test "what begins on her phone's first screen loads at once, listed or not" with scenarios {
+  remote = `<img src="https://example.org/x.jpg" width="1500" height="1000"`
+  early = finished(5, filling(1200))
+  with_site(
+    () => expect_page(
+      "main,1200,,\n",
+      "<main>{bare}{bare}{remote}>{bare}{bare}",
+      "<main>{early}{early}{remote} {eager}>{early}{finished(5, filling(1200), "lazy")}",
+      options: "--also-screen 390x844",
+      warnings: "index.html:1: the picture isn't a file of this site, so only its loading is set\n",
+    )
+  )
+}
+
+test "each of her screens is estimated with its own rows" with scenarios {
+  with_site(
+    () => expect_page(
+      grid_rows,
+      "<div class=grid>{bare.repeat(5)}",
+      "<div class=grid>{finished(3, grid_sizes).repeat(4)}{finished(3, grid_sizes, "lazy")}",
+      options: "--screen-height 200 --also-screen 900x301 --also-screen 600x400",
+    )
+  )
+}
+
+test "a loose picture suits her widest screen, and a plain container ignores the grid"
+    with scenarios {
+  pair = "<div class=grid id=pair>"
+  card = "</div><div class=grid><p class=card>"
+  with_site(
+    () => expect_page(
+      "{grid_rows}#pair,800,2,\n.card,300,,\n",
+      "{bare}{pair}{bare}{card}{bare}",
+      "{finished(4, filling(2400))}{pair}{finished(2, filling(400))}{card}"
+        + finished(2, filling(300), "lazy"),
+      options: "--screen-width 390 --screen-height 300 --also-screen 768x100",
+      warnings: "index.html:1: a.jpg is in no listed container, so it's taken to fill the screen\n",
+    )
+  )
+}
+
+test "--also-screen takes two whole numbers from 1 to 1,000,000, and nothing else" with scenarios {
+  with_site(() => {
+    for wrong in [
+      "390x0", "0x844", "1000001x844", "390x1000001", "390", "390x", "x844", "390x844x2", "390X844",
+      "+390x844", "390x-844", "390.5x844", "3_90x844", "390x844px", "390x99999999999999999999", "",
+    ] {
+      outcome = run_command("{lists} --also-screen 390x844 --also-screen={wrong} index.html")
+      expect outcome.exit_code == 2 and outcome.stderr.contains("--also-screen")
+      expect read_file("index.html") == home
+    }
+
+    screens = "--also-screen 1x1000000 --also-screen 1000000x1 --also-screen 1440x900"
+    expect run_command("{lists} {screens} index.html").exit_code == 0
+    expect read_file("index.html") == updated_home
+  })
+}

@@ -4,13 +4,13 @@ import ./address { Address, Base }
 import ./catalog { Catalog, Pixels, Version }
 import ./containers { Containers }
 import ./ladder
-import ./layout { Dimensions, Place }
+import ./layout { Dimensions, Place, Screens }
 import ./loading { Loading }
 import ./outline { Element, Event }
 import ./sizes
 import ./tag { Setting }
 
-pub data Site { catalog: Catalog, containers: Containers, screen: Dimensions }
+pub data Site { catalog: Catalog, containers: Containers, screens: Screens }
 
 // An image tag, the file that its `src` names, and those that its old `srcset` names.
 pub data Image { element: Element, line: Int, source: Source, offered: List<Source> }
@@ -33,7 +33,7 @@ pub fn Image.stand_in(self) -> Version? {
   none
 }
 
-// `written` is the tag that takes the image's place.
+// `place` is on the widest screen, and `written` is the tag that takes the image's place.
 pub data Update { image: Image, place: Place, written: List<u8> }
 
 pub fn Update.changes(self, page: [u8]) -> Bool {
@@ -59,12 +59,9 @@ pub fn updates(page: [u8], path: Str, site: Site) -> List<Update> {
   claim every update in result { update.image.has_own_source(site.catalog) }
 
   // Each tag has its own place, and what's written on it follows from that and from its own file.
-  claim result.map(update => update.place) == layout.places(
-    found,
-    result.map(update => update.image.dimensions()),
-    site.containers,
-    site.screen.width,
-  )
+  spec measured = result.map(update => update.image.dimensions())
+  claim result.map(update => update.place)
+    == layout.places(found, measured, site.containers, layout.widest(site.screens).width)
   claim every update in result {
     if update.image.source is :listed(named, src) {
       update.value(:width) == signed_decimal(named.width)
@@ -76,8 +73,12 @@ pub fn updates(page: [u8], path: Str, site: Site) -> List<Update> {
   }
 
   claim every at, update in result {
-    is_late = update.place.top >= site.screen.height
-      and result[..at].any(earlier => earlier.place.is_shown and earlier.image.is_real())
+    is_below = every screen in site.screens {
+      layout.places(found, measured, site.containers, screen.width)[at].top >= screen.height
+    }
+
+    is_late =
+      is_below and result[..at].any(earlier => earlier.place.is_shown and earlier.image.is_real())
     update.value(:loading) == if is_late { "lazy".bytes } else { "eager".bytes }
   }
 
@@ -90,24 +91,27 @@ pub fn updates(page: [u8], path: Str, site: Site) -> List<Update> {
     }
   }
 
-  // Nobody waits for the first picture, or for one on the first screen.
-  claim every at, update in result {
-    if at == 0 or update.place.top < site.screen.height { update.value(:loading) == "eager".bytes }
+  // Nobody waits for the first picture, or for one on the first screen of any screen.
+  claim if result.size > 0 { result[0].value(:loading) == "eager".bytes }
+  claim every screen in site.screens {
+    every at, place in layout.places(found, measured, site.containers, screen.width) {
+      if place.top < screen.height { result[at].value(:loading) == "eager".bytes }
+    }
   }
 
   events = outline.events(page)
   images = find_images(page, events, path, site.catalog)
   dimensions = images.map(image => image.dimensions())
-  places = layout.places(events, dimensions, site.containers, site.screen.width)
+  estimates = layout.estimates(events, dimensions, site.containers, site.screens)
   candidates = List.filled_by(images.size, at => loading.Candidate {
-    place: places[at],
+    estimate: estimates[at],
     is_real: images[at].is_real(),
   })
 
-  choices = loading.choose(candidates, site.screen.height)
+  choices = loading.choose(candidates)
   List.filled_by(
     images.size,
-    at => update_for(page, images[at], places[at], choices[at], site.catalog),
+    at => update_for(page, images[at], estimates[at].place, choices[at], site.catalog),
   )
 }
 

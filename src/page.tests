@@ -19,7 +19,7 @@ fn test_site() -> Site {
   Site {
     catalog: catalog.parse(file_list),
     containers: containers.parse("container,width,columns\nmain,900,\n.grid,900,3"),
-    screen: Dimensions { width: 1440, height: 900 },
+    screens: [Dimensions { width: 1440, height: 900 }],
   }
 }
 
@@ -168,6 +168,25 @@ test "below the first screen, just the tags after the first real picture load la
   }
 
   expect updated(page) == page
+}
+
+test "a tag is lazy just if it's lazy with each screen alone" (
+  sights: List<Sight>,
+  first: (Room, Room),
+  others: List<(Room, Room)>,
+) {
+  rows = "container,width,columns,up_to\n.grid,900,3,\n.grid,900,2,800\n.grid,900,1,400"
+  site = Site { ..test_site(), containers: containers.parse(rows) }
+  page = "<div class=grid>{sights.map(sight => sight.text).join("").repeat(2)}"
+  screens: Screens = ([first] + others).map(((width, height)) => Dimensions { width, height })
+  alone = screens.map(screen => loading_values(page, Site { ..site, screens: [screen] }))
+  for at, value in loading_values(page, Site { ..site, screens }) {
+    expect value == if alone.all(each => each[at] == "lazy") { "lazy" } else { "eager" }
+  }
+}
+
+fn loading_values(page: Str, site: Site) -> List<Text> {
+  values(apply(page, updates(page, "index.html", site)).utf8_lossy(), "loading")
 }
 
 // In each piece, § stands where new attributes belong.
@@ -657,7 +676,7 @@ fn expect_model_page(portfolio: [Series], container: Pixels, screen: Dimensions)
     containers: containers.parse("container,width\nmain,{container}") catch _ {
       panic("it's valid")
     },
-    screen,
+    screens: [screen],
   }
 
   expect apply(page, updates(page, "index.html", site)).utf8_lossy() == expected
