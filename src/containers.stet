@@ -48,7 +48,21 @@ pub fn Container.widest_column(self) -> Pixels {
   claim any screen_width: Int { not @has_column_within(result - 1, screen_width) }
 
   var widest = @plain.column_width(@plain.width)
-  for each in @narrow { widest = max(widest, each.row.column_width(each.up_to)) }
+  spec var reached_on: Int = 1_000_001
+  for done, each in @narrow {
+    invariant @plain.width <= widest * @plain.columns
+    invariant every seen in @narrow[..done] {
+      min(seen.up_to, seen.row.width) <= widest * seen.row.columns
+    }
+
+    invariant not @has_column_within(widest - 1, reached_on)
+
+    width = each.row.column_width(each.up_to)
+    prove @row_on(each.up_to) == each.row
+    spec reached_on = if width > widest { each.up_to } else { reached_on }
+    widest = max(widest, width)
+  }
+
   widest
 }
 

@@ -47,11 +47,23 @@ pub fn estimates(
   first = widest(screens)
   var found = places(events, dimensions, containers, first.width)
     .map(place => Estimate { place, is_on_first_screen: place.top < first.height })
-  for screen in screens {
-    if screen == first { continue }
-    for at, place in places(events, dimensions, containers, screen.width) {
-      if place.top < screen.height { found[at].is_on_first_screen = true }
+  spec on_widest = found
+  for done, screen in screens {
+    invariant found.size == on_widest.size
+    invariant every at, estimate in found {
+      estimate.place == on_widest[at].place
+        and estimate.is_on_first_screen
+          == (on_widest[at].is_on_first_screen or any seen in screens[..done] {
+            places(events, dimensions, containers, seen.width)[at].top < seen.height
+          })
     }
+
+    if screen == first { continue }
+    here = places(events, dimensions, containers, screen.width)
+    found = List.filled_by(found.size, at => Estimate {
+      place: found[at].place,
+      is_on_first_screen: found[at].is_on_first_screen or here[at].top < screen.height,
+    })
   }
 
   found

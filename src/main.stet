@@ -18,7 +18,7 @@ data Options {
   site: cli.File?,              // the site's top folder, if it isn't this one
   screen_width: Pixels = 1440,  // the width of the first screen
   screen_height: Pixels = 900,  // the height of the first screen
-  also_screen: List<Screen>,    // another screen to estimate, such as 390x844; may be repeated
+  also_screen: List<Screen>,    // another screen to estimate, such as 390x844
   dry_run: Bool,                // print the tags that would change, and write nothing
 }
 

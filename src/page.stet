@@ -72,13 +72,10 @@ pub fn updates(page: [u8], path: Str, site: Site) -> List<Update> {
     }
   }
 
+  spec estimated = layout.estimates(found, measured, site.containers, site.screens)
   claim every at, update in result {
-    is_below = every screen in site.screens {
-      layout.places(found, measured, site.containers, screen.width)[at].top >= screen.height
-    }
-
-    is_late =
-      is_below and result[..at].any(earlier => earlier.place.is_shown and earlier.image.is_real())
+    is_late = not estimated[at].is_on_first_screen
+      and result[..at].any(earlier => earlier.place.is_shown and earlier.image.is_real())
     update.value(:loading) == if is_late { "lazy".bytes } else { "eager".bytes }
   }
 
@@ -109,10 +106,29 @@ pub fn updates(page: [u8], path: Str, site: Site) -> List<Update> {
   })
 
   choices = loading.choose(candidates)
-  List.filled_by(
+  written = List.filled_by(
     images.size,
     at => update_for(page, images[at], estimates[at].place, choices[at], site.catalog),
   )
+
+  prove written.map(update => update.image.dimensions()) == dimensions
+  prove every at, update in written {
+    candidates[at].is_real == update.image.is_real()
+      and candidates[at].estimate.place == update.place
+  }
+
+  prove every at in 0..written.size {
+    candidates[..at].any(earlier => earlier.is_real and earlier.estimate.place.is_shown)
+      == written[..at].any(earlier => earlier.place.is_shown and earlier.image.is_real())
+  }
+
+  prove every at, update in written {
+    is_late = not estimates[at].is_on_first_screen
+      and written[..at].any(earlier => earlier.place.is_shown and earlier.image.is_real())
+    update.value(:loading) == if is_late { "lazy".bytes } else { "eager".bytes }
+  }
+
+  written
 }
 
 // Whether a tag whose file isn't listed may have this attribute changed.

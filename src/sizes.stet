@@ -10,8 +10,12 @@ data Entry { up_to: Pixels, length: Length }
 // A browser takes the first entry that its screen fits, or else `last`.
 data Sizes { entries: List<Entry>, last: Length }
 
+spec fn first_fit(entries: [Entry], screen_width: Int) -> Length? {
+  entries.first_where(entry => screen_width <= entry.up_to)?.length
+}
+
 spec fn Sizes.length_on(self, screen_width: Int) -> Length {
-  @entries.first_where(entry => screen_width <= entry.up_to)?.length else @last
+  first_fit(@entries, screen_width) else @last
 }
 
 // Whether `length` is the picture's width on this screen, or less than a pixel more. Both sides are
@@ -62,7 +66,16 @@ fn choose(container: Container, file_width: Pixels) -> Sizes {
   }
 
   var entries = List<Entry>()
-  for each in container.narrow {
+  for done, each in container.narrow {
+    invariant every screen_width: Int {
+      if first_fit(entries, screen_width) is some(length) {
+        container.narrow[..done].any(earlier => screen_width <= earlier.up_to)
+          and is_width(length, container.row_on(screen_width), file_width, screen_width)
+      } else {
+        container.narrow[..done].all(earlier => screen_width > earlier.up_to)
+      }
+    }
+
     full = full_screen(each.row, file_width)
     add(edit entries, min(full, each.up_to), :growing(each.row.columns))
     add(edit entries, each.up_to, :fixed(full.ceil_div(each.row.columns)))
@@ -80,6 +93,12 @@ fn full_screen(row: Row, file_width: Pixels) -> Pixels { min(row.width, file_wid
 
 // Gives `length` to the screens up to `up_to` that have no entry yet, if there are any.
 fn add(edit entries: List<Entry>, up_to: Pixels, length: Length) {
+  claim every screen_width: Int {
+    first_fit(entries, screen_width)
+      == (first_fit(old entries, screen_width)
+        else if screen_width <= up_to { some(length) } else { none })
+  }
+
   if entries.last() is some(before) {
     if up_to <= before.up_to { return }
     if before.length == length { _ = entries.pop() }
