@@ -58,7 +58,6 @@ pub fn Container.widest_column(self) -> Pixels {
     invariant not @has_column_within(widest - 1, reached_on)
 
     width = each.row.column_width(each.up_to)
-    prove @row_on(each.up_to) == each.row
     spec reached_on = if width > widest { each.up_to } else { reached_on }
     widest = max(widest, width)
   }

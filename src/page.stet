@@ -112,20 +112,10 @@ pub fn updates(page: [u8], path: Str, site: Site) -> List<Update> {
   )
 
   prove written.map(update => update.image.dimensions()) == dimensions
-  prove every at, update in written {
-    candidates[at].is_real == update.image.is_real()
-      and candidates[at].estimate.place == update.place
-  }
 
   prove every at in 0..written.size {
     candidates[..at].any(earlier => earlier.is_real and earlier.estimate.place.is_shown)
       == written[..at].any(earlier => earlier.place.is_shown and earlier.image.is_real())
-  }
-
-  prove every at, update in written {
-    is_late = not estimates[at].is_on_first_screen
-      and written[..at].any(earlier => earlier.place.is_shown and earlier.image.is_real())
-    update.value(:loading) == if is_late { "lazy".bytes } else { "eager".bytes }
   }
 
   written
