@@ -28,6 +28,26 @@ grep -qx "gallery.html: updated 20,000 of 20,000 image tags" out
 [ "$(grep -c 'srcset="[^ ]* 450w, [^ ]* 900w, [^ ]* 1800w"' gallery.html)" = $pictures ]
 sed 's/ width=[^>]*>/>/' gallery.html | cmp - original.html
 
+# On a phone the grid has one column and each picture is 260 pixels tall, so eight begin on this one.
+printf 'container,width,columns,up_to\nmain,1200,,\n.grid,1200,2,\n.grid,1200,1,600\n' > phone.csv
+cp original.html phone.html
+"$PROGRAM" --files files.csv --containers phone.csv --also-screen 390x2000 --also-screen 768x700 \
+  phone.html > out
+[ "$(grep -c 'loading="eager"' phone.html)" = 8 ]
+sizes='(max-width: 600px) 100vw, (max-width: 1200px) calc(100vw / 2), 600px'
+[ "$(grep -cF "sizes=\"$sizes\"" phone.html)" = $pictures ]
+
+# A container has a row for every up_to that there can be, widest first.
+awk 'BEGIN {
+  print "container,width,columns,up_to\nmain,1200,,"
+  for (i = 1000000; i >= 1; i--) printf "main,1200,2,%d\n", i
+}' > every.csv
+
+echo '<main><img src=img/p0-3600.jpg>' > every.html
+"$PROGRAM" --files files.csv --containers every.csv --also-screen 1000000x1000000 every.html > out
+sizes='(max-width: 1200px) calc(100vw / 2), (max-width: 1000000px) 600px, 1200px'
+grep -qF "sizes=\"$sizes\"" every.html
+
 # Every tag is copied, and pointed at a picture that isn't listed.
 sed 's/src="img/src="new/' gallery.html > copied.html
 code=0
