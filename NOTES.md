@@ -1,14 +1,17 @@
 # Notes
 
 ## Open questions
-None.
+- What if a lightbox comes before the page's other pictures? `shows` would have all of its pictures load
+  late, but rule 4 has the page's first one load at once. For now rule 4 wins, as it does for any picture
+  below the first screen: the lightbox's first picture is `eager`, and counts as the page's first. If the
+  lightbox is hidden too, all of its pictures are `eager`. Put it after the first picture to avoid both.
 
 ## Rules that must always hold
 1. A visitor never gets another picture, or another crop, in place of the one that I chose.
 2. Every width that's written on my page is the one that my file list gives for that file.
 3. My captions, alternative text, other attributes and all the rest of the page keep their bytes.
-4. A page's first real picture always loads immediately, and so does any that's estimated to begin on
-   the first screen of any of my screens.
+4. A page's first real picture always loads immediately, even if it's out of view, and so does any that's
+   estimated to begin in view on the first screen of any of my screens.
 5. A ladder has no near duplicates, and leaves out no size that would be useful.
 6. A page is never left half written, and a dry run writes nothing.
 7. Running it again changes nothing.
@@ -18,6 +21,8 @@ None.
 10. Removing an attribute changes no other attribute, and none of my words.
 11. Where a container has `up_to` rows, `sizes` gives its pictures' width to within a pixel, on a screen
     of any width.
+12. What's out of view never pushes another picture off the first screen.
+13. `shows` changes nothing on my page but `loading`.
 
 ## Other rules
 - A tag whose file isn't listed, or is on another site, only gets `loading`, and a warning. Its own
@@ -54,14 +59,18 @@ None.
 - If several plain rows match an element, the most specific wins, and then the last, as in CSS. A row for
   `body` applies even if the page leaves out that tag.
 - An `up_to` row belongs to the plain row with the same name, with its classes in the same order. It
-  takes nothing from that row, so a blank `columns` is 1. A container with no plain row is reported at
-  its first line, and a repeated `up_to` at its second.
+  takes nothing from that row, so a blank `columns` is 1 and a blank `shows` is all. A container with no
+  plain row is reported at its first line, and a repeated `up_to` at its second.
 - Hidden pictures (`hidden`, an inline `display: none`, `<template>`, `<noscript>`, a closed `<dialog>`
   or `<details>`, a video's fallback) take no room. Their ladders and `sizes` follow their containers,
   hidden or not.
-- Nothing is lazy until after the first real picture that's shown. A tag with a missing or blank `src`
-  isn't one. Nor is one whose width and height are each 0 or 1, by the file list if it's listed, or else
-  by its own attributes, where `1%` isn't 1. A logo is one.
+- Nothing is lazy until after the first real picture that isn't hidden, whether or not that's in view. A
+  tag with a missing or blank `src` isn't one. Nor is one whose width and height are each 0 or 1, by the
+  file list if it's listed, or else by its own attributes, where `1%` isn't 1. A logo is one.
+- `shows` counts children as they're written, so a `<br>`, a `<script>` or a `<source>` is one, and a
+  comment or a `<tbody>` that's left out isn't. Text is in view until the last child in view has ended.
+- If a page leaves out `<body>`, the body's children start at the first text or element that can't be in
+  a head. `<html>` and `<head>` are never among them.
 - Each screen is estimated by itself, with the rows that apply on it, and a tag is only lazy if it would
   be on all of them. A row of one column isn't a grid, so small pictures may share a line in it.
 - `--also-screen` takes digits, a small `x` and digits, with no sign or space. Naming a screen twice is
