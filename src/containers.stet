@@ -5,9 +5,11 @@ import ./catalog { Pixels }
 import ./sheet
 
 pub type Columns = Int where 1 <= it <= 1_000_000, "must be from 1 to 1,000,000"
+pub type Shows = Int where 0 <= it <= 1_000_000, "must be from 0 to 1,000,000"
 
 // A container with several columns is a grid, whose children are laid out that many to a line.
-pub data Row { width: Pixels, columns: Columns = 1 }
+// `shows` is how many of its children are in view when the page opens, or none if they all are.
+pub data Row { width: Pixels, columns: Columns = 1, shows: Shows? = none }
 
 fn Row.column_width(self, screen_width: Pixels) -> Pixels {
   min(@width, screen_width).ceil_div(@columns)
@@ -84,7 +86,7 @@ data Rule { selector: Selector, container: Frozen<Container> }
 
 pub type Containers { rules: List<Rule> }
 
-data Cells { container: Text, width: Pixels, columns: Columns?, up_to: Pixels? }
+data Cells { container: Text, width: Pixels, columns: Columns?, up_to: Pixels?, shows: Shows? }
 Cells is csv.Csv
 
 // A container's narrow rows as they're read, with the line and the name that the first one has.
@@ -96,13 +98,13 @@ fn Draft.narrow_rows(self) -> NarrowRows {
 
 pub fn parse(text: Str) -> Containers {
   var plain_rows = Map<Selector, Row>(), drafts = Map<Selector, Draft>()
-  for (line, cells) in sheet.rows<Cells>(text, optional: ["columns", "up_to"]) {
+  for (line, cells) in sheet.rows<Cells>(text, optional: ["columns", "up_to", "shows"]) {
     selector = parse_selector(cells.container) else fail sheet.Invalid {
       line,
       message: "a container is named like main, #hero, .gallery or div.gallery",
     }
 
-    row = Row { width: cells.width, columns: cells.columns else 1 }
+    row = Row { width: cells.width, columns: cells.columns else 1, shows: cells.shows }
     if cells.up_to is some(up_to) {
       edit draft = drafts.get_or_insert(selector, Draft { line, name: cells.container })
       if draft.by_up_to.has(up_to) {

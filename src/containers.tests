@@ -38,9 +38,9 @@ test "a mistake is reported with its line" {
 
 const full_header = "container,width,columns,up_to"
 
-fn container_of(rows: Str, tag: Str = "<p>") -> Frozen<Container> {
+fn container_of(rows: Str, tag: Str = "<p>", header: Str = full_header) -> Frozen<Container> {
   :start(element) = html.tokens(tag)[0] else panic("it's a start tag")
-  parse("{full_header}\n{rows}").find(element) else panic("it's listed")
+  parse("{header}\n{rows}").find(element) else panic("it's listed")
 }
 
 test "a screen gets the row with the smallest up_to that it fits, in any order" {
@@ -89,4 +89,24 @@ test "the widest column may be on any screen" {
   )
 
   expect container_of(rows).widest_column() == width
+}
+
+const shows_header = "container,width,up_to,shows"
+
+test "each row has its own shows, and a blank one means all" {
+  rows = "p,9,,3\np,9,300,0\np,9,600, \np,9,900,1000000"
+  slides = container_of(rows, header: shows_header)
+  expect [300, 600, 900, 901].map(screen => slides.row_on(screen).shows)
+    == [some(0), none, some(1_000_000), some(3)]
+  expect container_of("p,9,,").plain.shows is none
+}
+
+test "any other shows is reported with its line" {
+  start = "p,9,,1\n{each("main,9,", "p,9,600")}"
+  expect complaint("{start},{each(-1, 1_000_001)}", shows_header)
+    == "line 3: shows: must be from 0 to 1,000,000"
+  expect complaint(
+    "{start},{each("all", "1.5", "1e2", "2 3", "99999999999999999999")}",
+    shows_header,
+  ) == "line 3: shows: must be a whole number"
 }
