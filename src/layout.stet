@@ -5,8 +5,9 @@
 import html
 import html/appearance
 import ./catalog { Pixels }
-import ./containers { Columns, Container, Containers }
+import ./containers { Columns, Container, Containers, Shows }
 import ./outline { Event }
+import ./view { View }
 
 // These suit a browser's default type.
 const character_width = 8
@@ -16,7 +17,19 @@ pub data Dimensions { width: Pixels, height: Pixels }
 
 // Where a picture begins on one screen. `container` is the nearest listed one, and `width` is the
 // most room that it gives the picture on any screen, or this screen's width if there's none.
-pub data Place { top: Int, width: Pixels, container: Frozen<Container>?, is_shown: Bool }
+// `is_shown` is false if the page hides it, and `is_in_view` if a container's `shows` leaves it
+// out.
+pub data Place {
+  top: Int,
+  width: Pixels,
+  container: Frozen<Container>?,
+  is_shown: Bool,
+  is_in_view: Bool,
+}
+
+fn Place.is_on_first_screen(self, screen: Dimensions) -> Bool {
+  @is_in_view and @top < screen.height
+}
 
 pub type Screens = List<Dimensions> where it.size > 0
 
@@ -40,13 +53,14 @@ pub fn estimates(
     == places(events, dimensions, containers, widest(screens).width)
   claim every at, estimate in result {
     estimate.is_on_first_screen == any screen in screens {
-      places(events, dimensions, containers, screen.width)[at].top < screen.height
+      place = places(events, dimensions, containers, screen.width)[at]
+      place.is_in_view and place.top < screen.height
     }
   }
 
   first = widest(screens)
   var found = places(events, dimensions, containers, first.width)
-    .map(place => Estimate { place, is_on_first_screen: place.top < first.height })
+    .map(place => Estimate { place, is_on_first_screen: place.is_on_first_screen(first) })
   spec on_widest = found
   for done, screen in screens {
     invariant found.size == on_widest.size
@@ -54,7 +68,7 @@ pub fn estimates(
       estimate.place == on_widest[at].place
         and estimate.is_on_first_screen
           == (on_widest[at].is_on_first_screen or any seen in screens[..done] {
-            places(events, dimensions, containers, seen.width)[at].top < seen.height
+            places(events, dimensions, containers, seen.width)[at].is_on_first_screen(seen)
           })
     }
 
@@ -62,7 +76,7 @@ pub fn estimates(
     here = places(events, dimensions, containers, screen.width)
     found = List.filled_by(found.size, at => Estimate {
       place: found[at].place,
-      is_on_first_screen: found[at].is_on_first_screen or here[at].top < screen.height,
+      is_on_first_screen: found[at].is_on_first_screen or here[at].is_on_first_screen(screen),
     })
   }
 
@@ -159,8 +173,11 @@ fn Area.add_text(edit self, characters: Size) {
 // room, but gives its pictures the width that they'll have when they're shown.
 type Role = hidden | area | area_in_line | block | in_line
 
+// What's out of view is opened and closed like the rest, so that its pictures have the same
+// containers. But its text and pictures aren't added, and an empty element has no height.
 type Layout {
   screen_width: Pixels,
+  view: View = View.new(),
   area: Area,
   outer_areas: List<Area> = [],
   roles: List<Role> = [],
@@ -179,8 +196,13 @@ fn Layout.room_for(self, listed: Frozen<Container>?) -> Pixels {
   min(container.row_on(@screen_width).width, @screen_width)
 }
 
+fn Layout.shows_of(self, listed: Frozen<Container>?) -> Shows? {
+  (try listed).row_on(@screen_width).shows
+}
+
 // `listed` is the element's entry in the container list.
 fn Layout.open(edit self, element: html.Tag, listed: Frozen<Container>?) {
+  @view.open(element.name, @shows_of(listed))
   role = @role_of(element, listed)
   @roles.push(role)
   match role {
@@ -199,6 +221,7 @@ fn Layout.open(edit self, element: html.Tag, listed: Frozen<Container>?) {
 }
 
 fn Layout.close(edit self) {
+  @view.close()
   match @roles.pop() else panic("only an open element is closed") {
     :area => {
       bottom = @leave_area()
@@ -237,22 +260,24 @@ fn Layout.leave_area(edit self) -> Int {
 }
 
 fn Layout.add_text(edit self, characters: Size) {
-  if not @is_hidden() and not @is_grid() { @area.add_text(characters) }
+  if @takes_room() and not @is_grid() { @area.add_text(characters) }
 }
 
 // Places the picture whose element has just been opened. It's shrunk to fit, but never stretched,
 // and it takes no room if its dimensions aren't known.
 fn Layout.add_picture(edit self, dimensions: Dimensions?, listed: Frozen<Container>?) -> Place {
   var top = @area.line_top
-  if not @is_hidden() and dimensions is some(natural) {
+  if @takes_room() and dimensions is some(natural) {
     shown_width = min(natural.width, @room_for(listed))
     top = @area.add_inline(shown_width, natural.height * shown_width / natural.width)
   }
 
   container = listed.map(own => Frozen.of(own.as_one_column())) else @area.container
   width = container.map(nearest => nearest.widest_column()) else @screen_width
-  Place { top, width, container, is_shown: not @is_hidden() }
+  Place { top, width, container, is_shown: not @is_hidden(), is_in_view: @view.is_in_view() }
 }
+
+fn Layout.takes_room(self) -> Bool { not @is_hidden() and @view.is_in_view() }
 
 fn Layout.is_hidden(self) -> Bool { @roles.last() is some(:hidden) }
 

@@ -234,3 +234,67 @@ test "a picture is on the first screen if it begins above the bottom of any" {
   expect found.map(estimate => estimate.is_on_first_screen) == expected
   expect found.map(estimate => Int(estimate.place.width)) == [600, 600, 1500]
 }
+
+const showing = """
+  container,width,columns,up_to,shows
+  main,600,,,
+  .none,600,,,0
+  .one,600,,,1
+  .two,600,,,2
+  .strip,900,3,,3
+  .strip,450,,500,1
+  .side,150,,,
+  .side,150,,500,0
+  """
+
+// Gives each picture's top, or a dash if it's out of view.
+fn seen(page: Str, rows: Str = showing, screen_width: Pixels = 1500) -> Text {
+  placed(page, rows, screen_width)
+    .map(place => if place.is_in_view { "{place.top}" } else { "-" })
+    .join(" ")
+}
+
+test "only a container's first children are in view, and the rest take no room" {
+  slides = each("<img>", "<li><img>", "<a><b><img></b></a>").repeat(3)
+  expect seen("<ul class=none>{slides}</ul><img>") == "- - - 0"
+  expect seen("<ul class=one>{slides}</ul><img>") == "0 - - 400"
+  expect seen("<ul class=two>{slides}</ul><img>") == "0 400 - 800"
+  expect seen("<ul class=one><li><img><img><li><img></ul><ul class=one><img>") == "0 400 - 800"
+}
+
+test "every element is a child, and a comment isn't" {
+  child = each("<br>", "<script></script>", "<source>", "<b hidden></b>", "<svg/>", "<p></p>")
+  expect seen("<div class=two>{child}<!-- <b></b> --><img><img>") == "0 -"
+}
+
+test "text is out of view once the last child in view has ended" {
+  expect seen("<div class=none>a</div><img>") == "0"
+  expect seen("<div class=one>a<p>b</p>c<p>d</p>e</div><img>") == "48"
+  expect seen("<div class=two><p>a</p>b</div><img>") == "48"
+}
+
+test "what's out of view stays so at any depth, and a container in view has its own count" {
+  expect seen("<div class=none><main><div class=two><img class=one></div></main><img></div><img>")
+    == "- - 0"
+  expect seen("<div class=two><p class=one><img><img></p><img><img>") == "0 - 400 -"
+}
+
+test "shows applies in a hidden container" {
+  expect seen("<dialog class=one><img><img></dialog><img>") == "0 - 0"
+  expect seen("<div hidden><p class=none><img></p><img>") == "- 0"
+}
+
+test "shows does nothing on a picture's own row" {
+  expect seen("<img class=none><br><img>") == "0 400"
+}
+
+test "a container takes its cell or its part of a line, even if it shows nothing" {
+  expect seen("<div class=strip><p class=none><img></p><img><img><img></div><img>") == "- 0 0 - 200"
+  expect seen("<main><img class=side><a class=none></a><img class=side>") == "0 100"
+}
+
+test "each screen has its own row's shows" {
+  page = "<div class=strip>{"<img>".repeat(4)}</div><div class=side><img></div><img>"
+  expect seen(page, showing, 1500) == "0 0 0 - 200 300"
+  expect seen(page, showing, 500) == "0 - - - - 300"
+}

@@ -1,6 +1,6 @@
 // `top` is on a screen that's 900 pixels high.
 fn shown(top: Int, is_shown: Bool = true) -> Candidate {
-  place = layout.Place { top, width: 600, container: none, is_shown }
+  place = layout.Place { top, width: 600, container: none, is_shown, is_in_view: true }
   Candidate { estimate: Estimate { place, is_on_first_screen: top < 900 }, is_real: true }
 }
 

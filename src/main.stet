@@ -14,7 +14,7 @@ import ./sheet
 data Options {
   pages: Pages,                 // the HTML files to update in place
   files: cli.File,              // the file list: path,width,height,bytes[,picture]
-  containers: cli.File,         // the container list: container,width[,columns][,up_to]
+  containers: cli.File,         // the container list: container,width[,columns][,up_to][,shows]
   site: cli.File?,              // the site's top folder, if it isn't this one
   screen_width: Pixels = 1440,  // the width of the first screen
   screen_height: Pixels = 900,  // the height of the first screen

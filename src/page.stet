@@ -92,7 +92,9 @@ pub fn updates(page: [u8], path: Str, site: Site) -> List<Update> {
   claim if result.size > 0 { result[0].value(:loading) == "eager".bytes }
   claim every screen in site.screens {
     every at, place in layout.places(found, measured, site.containers, screen.width) {
-      if place.top < screen.height { result[at].value(:loading) == "eager".bytes }
+      if place.is_in_view and place.top < screen.height {
+        result[at].value(:loading) == "eager".bytes
+      }
     }
   }
 
