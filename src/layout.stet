@@ -177,7 +177,7 @@ type Role = hidden | area | area_in_line | block | in_line
 // containers. But its text and pictures aren't added, and an empty element has no height.
 type Layout {
   screen_width: Pixels,
-  view: View = View.new(),
+  view: View,
   area: Area,
   outer_areas: List<Area> = [],
   roles: List<Role> = [],
@@ -185,7 +185,12 @@ type Layout {
 
 // `body` is the container list's entry for it, which applies even if the page leaves out that tag.
 fn Layout.new(screen_width: Pixels, body: Frozen<Container>?) -> Layout {
-  var layout = Layout { screen_width, area: Area { width: screen_width, line_top: 0 } }
+  var layout = Layout {
+    screen_width,
+    view: View.new(shows_on(screen_width, body)),
+    area: Area { width: screen_width, line_top: 0 },
+  }
+
   layout.enter_area(body, 0)
   layout
 }
@@ -196,13 +201,13 @@ fn Layout.room_for(self, listed: Frozen<Container>?) -> Pixels {
   min(container.row_on(@screen_width).width, @screen_width)
 }
 
-fn Layout.shows_of(self, listed: Frozen<Container>?) -> Shows? {
-  (try listed).row_on(@screen_width).shows
+fn shows_on(screen_width: Pixels, listed: Frozen<Container>?) -> Shows? {
+  (try listed).row_on(screen_width).shows
 }
 
 // `listed` is the element's entry in the container list.
 fn Layout.open(edit self, element: html.Tag, listed: Frozen<Container>?) {
-  @view.open(element.name, @shows_of(listed))
+  @view.open(element.name, shows_on(@screen_width, listed))
   role = @role_of(element, listed)
   @roles.push(role)
   match role {
@@ -260,6 +265,7 @@ fn Layout.leave_area(edit self) -> Int {
 }
 
 fn Layout.add_text(edit self, characters: Size) {
+  @view.add_text()
   if @takes_room() and not @is_grid() { @area.add_text(characters) }
 }
 

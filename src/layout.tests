@@ -298,3 +298,30 @@ test "each screen has its own row's shows" {
   expect seen(page, showing, 1500) == "0 0 0 - 200 300"
   expect seen(page, showing, 500) == "0 - - - - 300"
 }
+
+test "a body has the same children whichever of its tags are left out" {
+  head = "<meta><title>Oslo</title><link><style>a</style><script></script><noscript></noscript>"
+  start =
+    each("", "<html>") + each("", head, "<head>{head}", "<head>{head}</head>") + each("", "<body>")
+  page = "\u{feff}<!doctype html>\n{start}\n<p><img></p><script></script><img></body><img>"
+  for shows, expected in ["- - -", "0 - -", "0 - -", "0 400 -", "0 400 800"] {
+    expect seen(page, "{showing}\nbody,600,,,{shows}") == expected
+  }
+}
+
+test "text begins a body whose tag is left out" {
+  rows = "{showing}\nbody,600,,,1"
+  expect seen("<script></script><img>", rows) == "0"
+  expect seen("Oslo<script></script><img>", rows) == "-"
+}
+
+test "a body's tag may match a more specific row, with its own shows" {
+  rows = "{showing}\nbody,600,,,{each(0, 1)}\n.all,600,,,"
+  expect seen("<html><body class=all><img><img><img>", rows) == "0 400 800"
+  expect seen("<html><body class=two><img><img><img>", rows) == "0 400 -"
+}
+
+test "an html element's children are counted like any other's" {
+  expect seen("<html class=two><head></head><body><img><img>") == "0 400"
+  expect seen("<html class=none><head></head><body><img><img>") == "- -"
+}

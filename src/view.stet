@@ -2,8 +2,8 @@
 import ./containers { Shows }
 
 // An open element. `children_left` is how many of its children may still be in view, counting one
-// that's open, or none if they all may.
-type Parent { children_left: Shows? }
+// that's open, or none if they all may. `is_outer` marks an `html` or a `head` at the page's top.
+type Parent { children_left: Shows?, is_outer: Bool = false }
 
 fn Parent.is_full(self) -> Bool { @children_left == 0 }
 
@@ -11,22 +11,43 @@ fn Parent.end_child(edit self) {
   if @children_left is some(left) and left > 0 { @children_left = left - 1 }
 }
 
-pub type View { parents: List<Parent> }
+// `body` stands in for a `body` tag that's left out. It begins at the first text or element that
+// can't be in a head, and from there on its children are the elements at the page's top.
+pub type View { body: Parent, has_body_begun: Bool = false, parents: List<Parent> = [] }
 
-pub fn View.new() -> View { View { parents: [] } }
+pub fn View.new(body_shows: Shows?) -> View { View { body: Parent { children_left: body_shows } } }
 
-pub fn View.is_in_view(self) -> Bool { not @is_parent_full() }
+pub fn View.is_in_view(self) -> Bool { not @body.is_full() and not @is_parent_full() }
 
 fn View.is_parent_full(self) -> Bool { @parents.last() is some(parent) and parent.is_full() }
 
+fn View.is_at_top(self) -> Bool { @parents.last()?.is_outer else true }
+
 // `shows` is from the element's row on this screen.
 pub fn View.open(edit self, name: Str, shows: Shows?) {
+  is_outer = @is_at_top() and name is "html" | "head"
+  if @is_at_top() and not is_outer and not can_be_in_head(name) { @has_body_begun = true }
+
+  // A `body` tag counts its own children, and may match a more specific row.
+  if @is_at_top() and name == "body" { @body.children_left = none }
+
   // An image has no children, so its own row mustn't put it out of view.
   own = if name == "img" { none } else { shows }
-  @parents.push(Parent { children_left: if @is_parent_full() { 0 } else { own } })
+  @parents.push(Parent { children_left: if @is_parent_full() { 0 } else { own }, is_outer })
 }
 
 pub fn View.close(edit self) {
-  _ = @parents.pop() else panic("only an open element is closed")
+  closed = @parents.pop() else panic("only an open element is closed")
   if edit @parents.last() is some(parent) { parent.end_child() }
+  if @has_body_begun and @is_at_top() and not closed.is_outer { @body.end_child() }
+}
+
+pub fn View.add_text(edit self) {
+  if @is_at_top() { @has_body_begun = true }
+}
+
+table can_be_in_head(name: Str) -> Bool {
+  "base" or "link" or "meta" or "title" or "style" => true
+  "script" or "noscript" or "noframes" or "template" => true
+  else => false
 }
