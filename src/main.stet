@@ -11,6 +11,8 @@ import ./report
 import ./sheet
 
 // Fills in the width, height, srcset, sizes and loading of each page's image tags.
+// In the container list, shows is how many of a container's children are in view when the page
+// opens: 0 to 1,000,000, or blank for all. The rest take no room, and their pictures load late.
 data Options {
   pages: Pages,                 // the HTML files to update in place
   files: cli.File,              // the file list: path,width,height,bytes[,picture]

@@ -522,3 +522,135 @@ test "--also-screen takes two whole numbers from 1 to 1,000,000, and nothing els
     expect read_file("index.html") == updated_home
   })
 }
+
+// Her slideshows and lightboxes.
+
+const slide_files = """
+  path,width,height,bytes
+  logo.png,200,60,4000
+  a.jpg,1200,500,200000
+  b.jpg,1200,500,200000
+  c.jpg,1200,500,200000
+  d.jpg,1200,500,200000
+  e.jpg,1200,500,200000
+  a-600.jpg,600,250,60000
+  tall.jpg,1200,1000,400000
+  """
+
+// Returns the page after a run, and expects the next run to keep it.
+fn run_slides(list: Str, page: Str, options: Str = "") -> Text {
+  write_file("files.csv", slide_files)
+  write_file("containers.csv", list)
+  write_file("index.html", page)
+  expect run_command("{lists} {options} index.html").exit_code == 0
+  updated = read_file("index.html") else ""
+  expect run_command("{lists} {options} index.html").stdout.contains("updated 0 of")
+  updated
+}
+
+// Returns each value that a run wrote for this attribute.
+fn written(page: Str, attribute: Str) -> List<Text> {
+  page.split_text(" {attribute}=\"").list()[1..].map(rest => copy rest.cut('"').0)
+}
+
+fn loadings(page: Str) -> Text { written(page, "loading").join(" ") }
+
+fn images(names: Str) -> Text {
+  names.words().map(name => "<img src=\"{name}.jpg\">\n").join("")
+}
+
+const shows_list = "container,width,shows\nmain,1200,\n"
+
+test "her later slides load late, and the picture below them loads at once" with scenarios {
+  slides = "a b c".words().map(name => "<li>{images(name)}</li>").join("")
+  with_site(() => {
+    page = run_slides(
+      "{shows_list}.slides,1200,1",
+      "<main><ul class=slides>{slides}</ul>{images("d e")}",
+    )
+    expect loadings(page) == "eager lazy lazy eager lazy"
+    expect written(page, "sizes") == List.filled(5, filling(1200))
+  })
+}
+
+test "her lightboxes load late, whether hidden, nested or unlisted" with scenarios {
+  boxes = "<div class=lightbox><div class=frame>{images("tall")}</div></div>"
+    + "<dialog class=lightbox>{images("b")}</dialog>"
+    + "<div class=lightbox><img src=https://example.org/x.jpg width=1200 height=900></div>"
+  with_site(() => {
+    page = run_slides(
+      "{shows_list}.lightbox,1400,0\n.frame,1000,5",
+      "<main>{images("a")}{boxes}{images("d")}",
+    )
+    expect loadings(page) == "eager lazy lazy lazy eager"
+    expect written(page, "sizes") == [1200, 1000, 1200, 1200].map(width => filling(width))
+  })
+}
+
+test "her heading is a child, and the text after the last one in view takes no room"
+    with scenarios {
+  slides = "<h2>Coast</h2>{images("a")}{"word ".repeat(600)}"
+    + "<figure hidden>{images("b")}</figure>{images("c")}"
+  page = "<main><img src=logo.png><div class=slides>{slides}</div>{images("d")}"
+  with_site(() => {
+    expect loadings(run_slides("{shows_list}.slides,1200,2", page)) == "eager eager lazy lazy eager"
+  })
+}
+
+test "her strip's pictures are only lazy if they're out of view on every screen" with scenarios {
+  list = "container,width,columns,up_to,shows\nmain,1200,,,\n.strip,1200,3,,3\n.strip,1200,1,600,1"
+  strip = "<main><div class=strip>{images("a b c d")}</div>{images("e")}"
+  with_site(() => {
+    page = run_slides(list, strip, "--also-screen 390x844")
+    expect loadings(page) == "eager eager eager lazy eager"
+    expect written(page, "sizes")[3]
+      == "(max-width: 600px) 100vw, (max-width: 1200px) calc(100vw / 3), 400px"
+  })
+}
+
+test "her sidebar is out of view on phones alone" with scenarios {
+  list = "container,width,up_to,shows\nmain,1200,,\naside,300,,\naside,300,600,0"
+  page = "<main>{images("a")}<aside>{images("b")}</aside>{images("c")}"
+  phone = "--screen-width 390 --screen-height 844"
+  with_site(() => {
+    expect loadings(run_slides(list, page, phone)) == "eager lazy eager"
+    expect loadings(run_slides(list, page, "{phone} --also-screen 1440x900")) == "eager eager eager"
+  })
+}
+
+test "her large picture ignores its own shows, and pushes a slide down" with scenarios {
+  list = "container,width,shows\nmain,1200,1000000\nimg.big,1200,0\n.slides,1200,1"
+  page = "<main><img src=logo.png><img class=big src=tall.jpg><div class=slides>{images("a b")}"
+  with_site(() => {
+    expect loadings(run_slides(list, page)) == "eager eager lazy lazy"
+  })
+}
+
+test "a page's first picture loads at once even in a lightbox" with scenarios {
+  (box, between, expected) = each(
+    ("div", "", "eager lazy eager"),
+    ("div", "word ".repeat(2000), "eager lazy lazy"),
+    ("dialog", "", "eager eager eager"),
+  )
+
+  page = "<main><{box} class=lightbox>{images("tall b")}</{box}>{between}{images("c")}"
+  with_site(() => {
+    expect loadings(run_slides("{shows_list}.lightbox,1400,0", page)) == expected
+  })
+}
+
+test "a wrong shows stops the run" with scenarios {
+  with_site(() => {
+    write_file("containers.csv", "{shows_list}.slides,1200,-1\n")
+    expect run_command("{lists} index.html")
+      == refused("containers.csv:3: shows: must be from 0 to 1,000,000")
+    expect read_file("index.html") == home
+  })
+}
+
+test "the help describes shows" with scenarios {
+  with_site(() => {
+    help = run_command("--help").stdout
+    expect help.contains("[,shows]") and help.contains("shows is how many")
+  })
+}
