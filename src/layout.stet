@@ -265,6 +265,8 @@ fn Layout.leave_area(edit self) -> Int {
 }
 
 fn Layout.add_text(edit self, characters: Size) {
+  claim if not (old @view).is_in_view() { identical(@area, old @area) }
+
   @view.add_text()
   if @takes_room() and not @is_grid() { @area.add_text(characters) }
 }
@@ -272,6 +274,8 @@ fn Layout.add_text(edit self, characters: Size) {
 // Places the picture whose element has just been opened. It's shrunk to fit, but never stretched,
 // and it takes no room if its dimensions aren't known.
 fn Layout.add_picture(edit self, dimensions: Dimensions?, listed: Frozen<Container>?) -> Place {
+  claim if not result.is_in_view { identical(self, old self) }
+
   var top = @area.line_top
   if @takes_room() and dimensions is some(natural) {
     shown_width = min(natural.width, @room_for(listed))

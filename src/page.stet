@@ -98,6 +98,18 @@ pub fn updates(page: [u8], path: Str, site: Site) -> List<Update> {
     }
   }
 
+  // After the first picture, one that's out of view on every screen is never fetched early.
+  claim every at, update in result {
+    is_out_of_view = every screen in site.screens {
+      not layout.places(found, measured, site.containers, screen.width)[at].is_in_view
+    }
+
+    if is_out_of_view
+        and result[..at].any(earlier => earlier.place.is_shown and earlier.image.is_real()) {
+      update.value(:loading) == "lazy".bytes
+    }
+  }
+
   events = outline.events(page)
   images = find_images(page, events, path, site.catalog)
   dimensions = images.map(image => image.dimensions())
