@@ -37,6 +37,28 @@ cp original.html phone.html
 sizes='(max-width: 600px) 100vw, (max-width: 1200px) calc(100vw / 2), 600px'
 [ "$(grep -cF "sizes=\"$sizes\"" phone.html)" = $pictures ]
 
+# The grid shows one picture, or three on a phone, and nothing changes but loading.
+printf '%s\n' container,width,columns,up_to,shows main,1200,,, .grid,1200,2,,1 .grid,1200,1,600,3 \
+  > shows.csv
+cp original.html shows.html
+"$PROGRAM" --files files.csv --containers shows.csv --also-screen 390x2000 shows.html > out
+[ "$(grep -c 'loading="eager"' shows.html)" = 3 ]
+sed 's/"lazy"/"eager"/' phone.html > phone_eager.html
+sed 's/"lazy"/"eager"/' shows.html | cmp - phone_eager.html
+
+# The largest shows is counted exactly, and a picture far inside the next child is out of view.
+printf 'container,width,shows\nmain,1200,1000000\n' > million.csv
+awk 'BEGIN {
+  printf "<img src=img/p0-450.jpg><main>"
+  for (i = 1; i < 1000000; i++) printf "<br>"
+  print "\n<img src=img/p1-3600.jpg>"
+  for (i = 0; i < 200000; i++) printf "<div>"
+  print "<img src=img/p2-3600.jpg>"
+}' > million.html
+
+"$PROGRAM" --files files.csv --containers million.csv --screen-height 9000 million.html > out 2> err
+[ "$(grep -oE 'eager|lazy' million.html | tr '\n' ' ')" = 'eager eager lazy ' ]
+
 # A container has a row for every up_to that there can be, widest first.
 awk 'BEGIN {
   print "container,width,columns,up_to\nmain,1200,,"
