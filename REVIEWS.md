@@ -72,3 +72,80 @@ These follow the ticket, README.md or NOTES.md, but could hurt. Each was tried.
    so all are in view. In `<span><div class="lightbox"></span>`, the stray end tag ends the lightbox.
 8. **A repeated attribute keeps its second value,** against the words of rule 8 in NOTES.md:
    `width="400" width="500"` becomes `width="1200" width="500"`. It's only untidy, as a browser reads the first.
+
+## 2027-01-07, second review, of e85f3b9
+The code is the same as above, so this looked elsewhere. Tried on the built program: other ways that HTML
+hides things; drawings and formulas; pictures that a script changes; camera names and labels; one document
+inside another; read-only, hard-linked and oddly named pages; lists from a pipe; and a write that fails half
+way, which left the page whole. 4,000 drawn ladders, with odd folder names and `<base>`, all led to the right
+files by Python's URL rules. 1,500 drawn pages got the same tags with and without their optional end tags for
+`p`, `li`, `dt`, `dd`, `tr`, `th` and `td`. 3,000 pages, 500,000 files, and 2,000 containers on 10,000 pictures
+each took under 2 seconds. Again, what a browser does is from the HTML standard, and wasn't seen in one.
+
+### Bugs
+All are on valid HTML, and give exit code 0 and no warning. The command and the two lists are the ones above.
+
+**3. What's hidden by `popover` or `hidden="until-found"` is taken to be shown, so the first picture that a
+visitor sees loads late.**
+
+    <main><div popover><img src="big.jpg"></div><img src="a.jpg"></main>
+    <main><div hidden="until-found"><img src="big.jpg"></div><img src="a.jpg"></main>
+
+- Right: on both pages a.jpg is `eager`. A browser shows nothing of the `<div>` when the page opens, with no
+  style sheet or script, so a.jpg is the first picture, at the very top (SPEC.md; NOTES.md, rule 4). NOTES.md
+  says that `hidden` takes no room. It doesn't list `popover`, which hides a lightbox as a closed `<dialog>`
+  does. With a plain `hidden`, the program gives this answer.
+- Got: a.jpg is `lazy`.
+
+Later in a page, either pushes a picture off the first screen. Here b.jpg begins 500 pixels down, and is `lazy`:
+
+    <main><img src="a.jpg"><div popover><img src="big.jpg"></div><img src="b.jpg"></main>
+
+**4. After a `<caption>` or `<colgroup>` with no end tag, the table's pictures get the wrong container.** This
+is like bugs 1 and 2, but with other elements.
+
+    <main><table><caption class="prints">Harbor<tr><td><img src="a.jpg"></table></main>
+    <main><table><colgroup class="prints"><col><tr><td><img src="a.jpg"></table></main>
+    <main><p class="prints">x<search><img src="a.jpg"></search></main>
+
+- Right: `srcset="a-600.jpg 600w, a.jpg 1200w"` and 1200px. The `<tr>` ends the caption or the group, as
+  `<search>` ends the paragraph, so the nearest container is `main`. With the end tag written, the program
+  gives this answer.
+- Got: `srcset="a-600.jpg 600w"` and 300px, on all three, so the full-size picture is never offered.
+
+A `<caption hidden>` with no end tag hides the whole table, so a picture 1,500 pixels down, after it, is `eager`.
+
+**5. A drawing with an HTML label ends the paragraph that it's in,** though every end tag is written.
+
+    <main><p class="prints"><svg><foreignObject><div>Map</div></foreignObject></svg><img src="a.jpg"></p></main>
+
+- Right: `srcset="a-600.jpg 600w"` and 300px. A `<div>` in a `<foreignObject>` ends no paragraph outside it, so
+  the picture is still in `.prints`. With a `<span>` for the `<div>`, the program gives this answer.
+- Got: `srcset="a-600.jpg 600w, a.jpg 1200w"` and 1200px.
+
+The labels take room too, where NOTES.md says that drawings take none. Between a.jpg and b.jpg in `main`, a
+paragraph with a drawing of 17 such labels makes b.jpg `lazy`. In a `<div>`, 20 of them leave it `eager`.
+
+### For the owner to decide
+These follow README.md or NOTES.md, or aren't valid HTML, but could hurt. Each was tried.
+
+9. **A picture that a script changes will stop changing,** with no warning. A browser ignores `src` once a tag
+   has a `srcset` with widths. `<img src="a.jpg" onmouseover="this.src='b.jpg'">` gets a.jpg's ladder, so it
+   always shows a.jpg, as would a viewer whose thumbnails set its `src`. If a 1 by 1 `blank.gif` is listed,
+   `<img src="blank.gif" data-src="b.jpg">` gets `srcset="blank.gif 1w"` and a size of 1 by 1, so the photograph
+   never appears. No tag can be marked to be left alone. Should there be a way, or a warning?
+10. **A PHP page or a script that's named as a page can be broken,** with no backup and exit code 0. In
+    `<?php if ($n > 0) { echo "<img src='a.jpg'>"; } ?>`, the new attributes' double quotes end the string. The
+    same happens in a `.js` file, as `imgtags … *` would name.
+11. **A listed container in a grid doesn't shrink to its cell.** With `.grid` 1200 wide in 4 columns, and 24
+    cards of a 2 by 3 picture, all are `eager` on a 390 by 844 screen. Add the row `.card,300`, and each is
+    estimated 300 wide in a cell of 98, so 16 of them are `lazy`.
+12. **A `-` or `n/a` in the `picture` column is a label.** It joins every photograph of one shape that has it, so
+    one is offered as a size of another, with no warning. So are `D85_1600.jpg` and `D85_2400.jpg`, or
+    `trip-DJI_1600.jpg` and `trip-DJI_2400.jpg`, if those numbers happen to be their widths.
+13. **A misspelled `column` or `show` in the container list's header is ignored,** with no warning.
+14. **Alternative text in curly quotes can lose a word.** `alt=“Print width=30cm”` becomes
+    `alt=“Print width="1200"`, with a warning about the width. A browser didn't read that word as her text either.
+15. **A pasted snippet's own `<html><body>` never ends,** though a browser ignores those tags. Slides after it
+    count as part of the same child, and a row for `body` takes the place of the container around it.
+16. **A read-only page is updated,** at least for root, and a page's other hard links keep the old text.
