@@ -654,3 +654,66 @@ test "the help describes shows" with scenarios {
     expect help.contains("[,shows]") and help.contains("shows is how many")
   })
 }
+
+// Her pages with scripts, code, hidden parts and end tags that are left out.
+
+const mixed_files = """
+  path,width,height,bytes
+  logo.png,200,60,4000
+  blank.gif,1,1,43
+  a.jpg,1200,500,200000
+  a-600.jpg,600,250,60000
+  b.jpg,1200,500,200000
+  big.jpg,1200,1000,400000
+  t.jpg,300,200,9000
+  """
+
+const mixed_containers = """
+  container,width,columns,shows
+  main,1200,,
+  .lightbox,1400,,0
+  .prints,300,,
+  .grid,1200,4,
+  """
+
+// Writes `page` as index.html, and runs the command on `arguments` and then that.
+fn run_mixed(page: Str, arguments: Str = "") -> CommandResult {
+  write_file("files.csv", mixed_files)
+  write_file("containers.csv", mixed_containers)
+  write_file("index.html", page)
+  run_command("{lists} {arguments} index.html")
+}
+
+// Returns the page after a run, and expects the next run to keep it.
+fn mixed_page(page: Str, options: Str = "") -> Text {
+  expect run_mixed(page, options).exit_code == 0
+  updated = read_file("index.html") else ""
+  expect run_mixed(updated, options).stdout.contains("updated 0 of")
+  updated
+}
+
+test "her placeholder and her rollover are left for their scripts to change" with scenarios {
+  placeholder = `<img src="blank.gif" data-src="big.jpg" width="1200" height="1000"`
+  rollover = `<img src="a.jpg" width="1200" height="500"`
+  ladder = ` srcset="a-600.jpg 600w, a.jpg 1200w" sizes="100vw"`
+  script = ` onmouseover="this.src='b.jpg'" data-src`
+  page = "<main><img src=logo.png>\n{placeholder}>\n{rollover}{ladder}{script}>\n{images("b")}"
+  with_site(() => {
+    updated = mixed_page(page)
+    expect updated.lines()[1..3]
+      == ["{placeholder} {eager}>", "{rollover}{script} loading=\"lazy\">"]
+    expect loadings(updated) == "eager eager lazy lazy"
+    expect run_mixed(page).stderr
+      == "index.html:2: the tag has data-src, so only its loading is set\n"
+        + "index.html:3: the tag has data-src, so only its loading is set\n"
+        + "index.html:3: srcset offers a-600.jpg in place of the picture that a script sets, "
+        + "so srcset and sizes are removed\n"
+  })
+}
+
+test "a file that isn't listed is still a mistake in a tag with data-src" with scenarios {
+  with_site(() => {
+    outcome = run_mixed("<main><img src=new.gif data-src=b.jpg>")
+    expect outcome.exit_code == 1 and outcome.stderr.contains("new.gif isn't in the file list")
+  })
+}
