@@ -12,6 +12,9 @@ pub data Element { tag: html.Tag, start: Size, end: Size, is_in_template: Bool }
 
 pub fn Element.is_image(self) -> Bool { @tag.name == "img" }
 
+// This is the one sign that a script changes a picture.
+pub fn Element.has_data_src(self) -> Bool { @tag.get("data-src") is not none }
+
 // Returns the address that this gives the page as its base, if a browser would obey it.
 pub fn Element.base_href(self) -> Str? {
   if @tag.name == "base" and not @tag.foreign and not @is_in_template {

@@ -88,6 +88,16 @@ pub fn updates(page: [u8], path: Str, site: Site) -> List<Update> {
     }
   }
 
+  // So does a tag that a script changes, since a size or a ladder would hold it to its first
+  // picture.
+  claim every update in result {
+    original = page[update.image.element.start..update.image.element.end]
+    not update.image.element.has_data_src() or every attribute: tag.Attribute {
+      may_change(update.image, attribute)
+        or update.value(attribute) == tag.value_in(original, attribute)
+    }
+  }
+
   // Nobody waits for the first picture, or for one on the first screen of any screen.
   claim if result.size > 0 { result[0].value(:loading) == "eager".bytes }
   claim every screen in site.screens {

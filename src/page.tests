@@ -521,6 +521,44 @@ test "a tag with no listed src loses its ladder just if that would show a listed
     == if is_copied { 1 } else { 0 }
 }
 
+table Marker | text: Str {
+  address    | ` data-src="img/harbor.jpg"`
+  empty      | ` data-src=""`
+  bare       | " data-src"
+  capitals   | " DATA-SRC='x.jpg'"
+}
+
+table Declared | text: Str {
+  absent       | ""
+  tall         | ` width="900" height="900"`
+  pixel        | ` width="1" height="1"`
+}
+
+data Swapped { marker: Marker, declared: Declared, links: List<(Link, Descriptor)> }
+
+test "a page's listed pictures with data-src come out as they would on another site" (
+  tags: List<Swapped>,
+) {
+  src = "src=\"{each("spacer.gif", "img/harbor.jpg")}\""
+  remote = `src="//x.example/new.jpg"`
+  page = each("<main>", "<main><p>{"word ".repeat(1000)}</p>")
+    + tags
+      .map(swapped => {
+        "<img {src}{swapped.marker.text}{swapped.declared.text} "
+          + "srcset=\"{srcset_of(swapped.links)}\" sizes='50vw'><img src=logo.png>"
+      })
+      .join("")
+
+  expect updated(page) == updated(page.replace(" {src}", " {remote}")).replace(remote, src)
+  expect warnings(page).count(warning => warning.contains("data-src")) == tags.size
+  expect not report.has_mistake(updates(page, "index.html", test_site()))
+}
+
+test "no other sign of a script keeps a tag from its ladder" {
+  sign = each("data-srcset=x.jpg", "data-lazy-src=x.jpg", "onmouseover=swap()", "class=data-src")
+  expect values(updated("<img src=logo.png {sign}>"), "srcset") == ["logo.png 200w"]
+}
+
 // Returns the list of files in each warning about a ladder.
 fn losses(warnings: [Text]) -> List<Text> {
   warnings.filter_map(
