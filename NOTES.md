@@ -23,10 +23,12 @@
     of any width.
 12. What's out of view never pushes another picture off the first screen.
 13. `shows` changes nothing on my page but `loading`.
+14. A tag with `data-src` is never given a size or a ladder.
 
 ## Other rules
-- A tag whose file isn't listed, or is on another site, only gets `loading`, and a warning. Its own
-  `width` and `height` say how much room it takes.
+- A tag whose file isn't listed, or is on another site, or that has `data-src`, only gets `loading`, and a
+  warning. Its own `width` and `height` say how much room it takes. An unlisted file is a mistake, with
+  exit code 1, even in a tag with `data-src`.
 - If such a tag's `srcset` names a listed file, its `srcset` and `sizes` are removed, repeats included,
   with a warning. Nothing is removed if `src` is missing, blank or a `data:` placeholder.
 - A removed attribute goes with the space before it, unless the rest of the tag would then read
@@ -66,7 +68,8 @@
   hidden or not.
 - Nothing is lazy until after the first real picture that isn't hidden, whether or not that's in view. A
   tag with a missing or blank `src` isn't one. Nor is one whose width and height are each 0 or 1, by the
-  file list if it's listed, or else by its own attributes, where `1%` isn't 1. A logo is one.
+  file list if it's listed and has no `data-src`, or else by its own attributes, where `1%` isn't 1. A logo
+  is one.
 - `shows` counts children as they're written, so a `<br>`, a `<script>` or a `<source>` is one, and a
   comment or a `<tbody>` that's left out isn't. Text is in view until the last child in view has ended.
 - If a page leaves out `<body>`, the body's children start at the first text or element that can't be in

@@ -17,6 +17,7 @@ pub data Image { element: Element, line: Int, source: Source, offered: List<Sour
 
 pub type Source =
   | listed(Version, Address)
+  | scripted         // a listed file that a script changes, so it says nothing of the picture
   | unlisted(Text)   // its path in the site, or its address if that's outside the site's folder
   | elsewhere(Text)  // its address
   | placeholder      // a data: address
@@ -25,7 +26,7 @@ pub type Source =
 // Returns a listed file that the old `srcset` shows in place of a picture that has no ladder, as it
 // does once she has copied a finished tag and changed its `src`.
 pub fn Image.stand_in(self) -> Version? {
-  if @source is not :unlisted(_) | :elsewhere(_) { return none }
+  if @source is not :scripted | :unlisted(_) | :elsewhere(_) { return none }
   for source in @offered {
     if source is :listed(version, _) { return version }
   }
@@ -145,7 +146,7 @@ pub fn updates(page: [u8], path: Str, site: Site) -> List<Update> {
   written
 }
 
-// Whether a tag whose file isn't listed may have this attribute changed.
+// Whether a tag that gets no ladder may have this attribute changed.
 spec fn may_change(image: Image, attribute: tag.Attribute) -> Bool {
   attribute == :loading
     or (attribute is :srcset | :sizes
@@ -208,10 +209,12 @@ pub fn apply(page: [u8], changes: [Update]) -> List<u8> {
   output
 }
 
-// Whether `source` has the file list's row for the file that `src` leads to, just if there is one.
+// Whether `source` has the file list's row for the file that `src` leads to, just if there is one
+// and no script changes the picture.
 spec fn is_source(element: Element, base: Base, files: Catalog, source: Source) -> Bool {
   if element.tag.get("src") is some(written)
       and not written.is_blank()
+      and not element.has_data_src()
       and base.locate(written) is :local(found)
       and files.find(found.path) is some(row) {
     source is :listed(named, src) and src == found and named == row and files.lists(named)
@@ -254,7 +257,9 @@ fn source_of(element: Element, base: Base, files: Catalog) -> Source {
   claim is_source(element, base, files, result)
 
   src = element.tag.get("src") else return :missing
-  if src.is_blank() { :missing } else { source_at(src, base, files) }
+  if src.is_blank() { return :missing }
+  source = source_at(src, base, files)
+  if source is :listed(_, _) and element.has_data_src() { :scripted } else { source }
 }
 
 fn source_at(written: Str, base: Base, files: Catalog) -> Source {
@@ -287,7 +292,7 @@ fn Image.written_pixels(self, attribute: Str) -> Pixels? {
 fn Image.is_real(self) -> Bool {
   match @source {
     :listed(version, _) => version.width > 1 or version.height > 1
-    :unlisted(_) | :elsewhere(_) | :placeholder =>
+    :scripted | :unlisted(_) | :elsewhere(_) | :placeholder =>
       not (@is_written_tiny("width") and @is_written_tiny("height"))
     :missing => false
   }

@@ -39,7 +39,7 @@ const by_hand = " by hand, since the tag may have a typo"
 fn warnings_for(update: Update, files: Catalog) -> List<Text> {
   // If a tag with no ladder of its own named a listed file in its `srcset`, and still has one,
   // she's told.
-  claim if update.image.source is :unlisted(_) | :elsewhere(_)
+  claim if update.image.source is :scripted | :unlisted(_) | :elsewhere(_)
       and update.image.offered.any(source => source is :listed(_, _))
       and update.value(:srcset) is not none {
     result.any(warning => warning.ends_with(by_hand))
@@ -47,6 +47,7 @@ fn warnings_for(update: Update, files: Catalog) -> List<Text> {
 
   problem = match update.image.source {
     :listed(named, _) => return warnings_for_listed(update, named, files)
+    :scripted => "the tag has data-src"
     :unlisted(path) => "{path} isn't in the file list"
     :elsewhere(_) | :placeholder => "the picture isn't a file of this site"
     :missing => "the tag has no src"
@@ -67,7 +68,8 @@ fn warnings_for_copy(update: Update) -> List<Text> {
     }
   }
 
-  var warning = "srcset offers {shown.path} in place of the picture in src"
+  meant = if update.image.source is :scripted { "that a script sets" } else { "in src" }
+  var warning = "srcset offers {shown.path} in place of the picture {meant}"
   if not removed.is_empty() {
     warning.add(
       ", so {removed.join(" and ")} {if removed.size == 1 { "is" } else { "are" }} removed"
@@ -113,7 +115,7 @@ fn name_if_lost(source: Source, named: Version) -> Text? {
   match source {
     :listed(version, _) => if ladder.can_draw_on(named, version) { none } else { version.path }
     :unlisted(name) | :elsewhere(name) => name
-    :placeholder | :missing => none
+    :scripted | :placeholder | :missing => none
   }
 }
 
