@@ -717,3 +717,28 @@ test "a file that isn't listed is still a mistake in a tag with data-src" with s
     expect outcome.exit_code == 1 and outcome.stderr.contains("new.gif isn't in the file list")
   })
 }
+
+test "her PHP keeps its bytes, and the rest of its page is updated" with scenarios {
+  code = """
+    <main>
+    <?php if ($n > 0) \{ echo "<img src='big.jpg'>"; } ?>
+    <?= $n > 1 ? "<img src='big.jpg'>" : "" ?>
+    <?php if ($sale) \{ ?>
+
+    """
+  rest = "\n<?php } ?>\n</main>\n"
+  finished =
+    `<img src="b.jpg" width="1200" height="500" srcset="b.jpg 1200w" ` + "{main_sizes} {eager}>"
+  with_site(() => {
+    expect run_mixed("{code}<img src=\"b.jpg\">{rest}")
+      == CommandResult { stdout: "index.html: updated 1 of 1 image tag\n" }
+    expect read_file("index.html") == code + finished + rest
+  })
+}
+
+test "PHP inside an image tag keeps its bytes" with scenarios {
+  attribute = each("alt=<?= $photo->title ?>", `loading="<?= $i ? "lazy" : "eager" ?>"`)
+  with_site(() => {
+    expect mixed_page("<main><img src=a.jpg {attribute}>").ends_with(" src=a.jpg {attribute}>")
+  })
+}
