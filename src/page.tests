@@ -414,6 +414,73 @@ test "wherever a copied tag has a typo, her words stay, and she's told if the ol
   }
 }
 
+// What follows draws a page with PHP. It knows which bytes are code, whatever a browser would make
+// of them.
+
+table Opener | text: Str {
+  long       | "<?php "
+  capitals   | "<?PHP\n"
+  short      | "<?="
+}
+
+// § stands for an image tag.
+table Statement | text: Str {
+  variable      | "$a"
+  arrow         | "$a->b"
+  comparison    | "$n > 0"
+  choice        | `$a ? "lazy" : "eager"`
+  double_key    | `$a["w"]`
+  single_key    | "$a['w']"
+  spaced        | `$a . " width " . $b`
+  opener        | "'<?php'"
+  picture       | `"§"`
+}
+
+data Code { opener: Opener, statements: List<Statement> }
+
+fn Code.text(self, picture: Str) -> Text {
+  statements = @statements.map(statement => statement.text.replace("§", picture))
+  "{@opener.text}{statements.join(" . ")} ?>"
+}
+
+table Around | before: Str | after: Str {
+  nothing    | ""          | ""
+  comment    | "<!-- "     | " -->"
+  script     | "<script>"  | "</script>"
+}
+
+test "a page is updated as if the image tags in its code were in comments" (
+  blocks: List<(Code, Around, Sight)>,
+) {
+  picture = "<img src='img/harbor.jpg'>"
+  comment = "<!img src='img/harbor.jpg'>"  // This kind can go inside another comment.
+  var page = "<div class=grid>"
+  for (code, around, sight) in blocks {
+    page.add("{around.before}{code.text("§")}{around.after}{sight.text}")
+  }
+
+  // The last block needs no end.
+  page.add(each("", `<?php if ($n > 0) echo "§";`))
+  expect updated(page.replace("§", picture))
+    == updated(page.replace("§", comment)).replace(comment, picture)
+  expect warnings(page.replace("§", picture)) == warnings(page.replace("§", comment))
+}
+
+test "wherever a tag has code, the code keeps its bytes" (code: Code) {
+  text = code.text("a.jpg")
+  for src in ["img/harbor.jpg", "new.jpg"] {
+    for start in ["", "alt=", "width=", "loading=", "sizes=", "srcset=img/harbor.jpg?"] {
+      for quote in ["", `"`, "'"] {
+        page = "<img src={src} {start.replace("=", "={quote}")}{text}{quote}>"
+        changed = updated(page)
+        expect changed.contains(text)
+        expect values(changed, "loading") == ["eager"]
+        expect updated(changed) == changed
+      }
+    }
+  }
+}
+
 // What follows draws a tag with no typo, whose old lists are made of pieces that may look like one.
 
 table Candidate | text: Str {
