@@ -88,6 +88,10 @@
 - An old attribute that may really be her text is kept, and the new one goes straight after `<img`,
   where a browser reads it first. That's one whose value has run on (`width="400>`, `width= alt=Dawn`),
   one after a typo, or an unquoted one among loose words (`alt=Full width view`).
+- `<?php` counts in any case, and wherever it is, even in a comment. Only image tags are passed over in PHP.
+  Its other tags and its text count as a browser would read them.
+- A tag that holds PHP is updated. If a `>` or a quote of the code seems to end the tag or an old value,
+  that's treated as a typo, so nothing is written into the code.
 - In a tag with no other typo, a quoted value has only run on if it ends with a space, a name and `=`,
   or has a `>` that's neither in parentheses nor in an SVG's `data:` address.
 - There's a warning when a `width` or `height` is replaced, when a picture is in no listed container,

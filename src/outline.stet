@@ -2,6 +2,7 @@
 // an author leave out.
 import html
 import html/scan
+import ./php
 
 // Every `open` has its `close`, except for the elements that are still open when the page ends.
 // `text` holds a number of characters, counting a space after each word.
@@ -33,6 +34,7 @@ pub spec fn image_elements(events: [Event]) -> [Element] {
 pub fn events(page: [u8]) -> List<Event> {
   source = as_text(page)
   var tokens = html.tokenizer(source), outline = Outline {}
+  var is_in_code = false, searched_to = 0
   loop {
     var start = tokens.position
     token = tokens.next() else break
@@ -41,6 +43,14 @@ pub fn events(page: [u8]) -> List<Event> {
         // The tokenizer passes over markup that means nothing, such as </>, without a token.
         while start < tokens.position and scan.markup_at(page, start) is not :start_tag {
           start += 1
+        }
+
+        // An image tag in her code is passed over like a comment, as a new quote could end a
+        // string.
+        if tag.name == "img" {
+          is_in_code = php.ends_in_code(page[searched_to..start], is_in_code)
+          searched_to = start
+          if is_in_code { continue }
         }
 
         is_in_template = outline.innermost(["template"]) is not none

@@ -2,6 +2,7 @@
 part proofs/tag
 
 import html/scan
+import ./php
 import ./reading { tag_name_end }
 
 // The only attributes that the program writes.
@@ -279,9 +280,10 @@ fn slot_for(tag: [u8], starts: [Size], attribute: Attribute) -> Slot {
   }
 
   // After a typo such as a stray quote, the end of the last attribute may be in the middle of her
-  // text. The place after the tag's name is always safe.
+  // text, and a > in her PHP may end the tag. The place after the tag's name is always safe.
   if starts.last() is some(last) and not has_typo(tag, starts) {
     at = parts_at(tag, last).end
+    if php.ends_in_code(tag[..at]) { return first }
     return Slot {
       position: starts.size,
       start: at,
@@ -311,7 +313,11 @@ fn has_run_on(tag: [u8], start: Size, is_near_typo: Bool) -> Bool {
   parts = parts_at(tag, start)
   value = tag[parts.value_start..parts.value_end]
   if not parts.is_quoted() { return value.has('=') or value.has('<') }
-  if is_near_typo { return value.trim_end().ends_with("=") or has_tag_end(value) }
+
+  // A quote in her PHP looks like a typo, and ends the value in the middle of the code.
+  if is_near_typo {
+    return value.trim_end().ends_with("=") or has_tag_end(value) or php.ends_in_code(value)
+  }
 
   // A missing quote nearly always leaves a stray one further on. Without that it takes more to be
   // suspicious, since an address may end in =, and a drawing's may hold markup.
