@@ -742,3 +742,17 @@ test "PHP inside an image tag keeps its bytes" with scenarios {
     expect mixed_page("<main><img src=a.jpg {attribute}>").ends_with(" src=a.jpg {attribute}>")
   })
 }
+
+const menu = `box.innerHTML = "<img src='a.jpg'>";`
+
+test "her script is refused, and the page after it is still updated" with scenarios {
+  with_site(() => {
+    write_file("menu.JS", menu)
+    expect run_mixed("<main>{images("a")}", "menu.JS") == CommandResult {
+      ..refused("menu.JS: it's a script or JSON, and not a page"),
+      stdout: "index.html: updated 1 of 1 image tag\n",
+    }
+
+    expect read_file("menu.JS") == menu
+  })
+}
