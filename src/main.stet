@@ -129,6 +129,11 @@ fn update_page(file: cli.File, top: Str, site: Site, is_dry_run: Bool) -> u8 {
     }
   }
 
+  // It never changes a script, even through a link.
+  claim before io.update(_, _, _, _) {
+    any io.real_path(_) returned real { not is_script(real) and not is_script(file.text()) }
+  }
+
   name = file.text()
   full_path = io.real_path(file.path())
   path = full_path.strip_prefix(top)
@@ -168,4 +173,10 @@ fn plan(name: Str, original: [u8], path: Str, site: Site) -> List<Update> {
   }
 
   page.updates(original, path, site)
+}
+
+// The new attributes' double quotes would end the strings in such a file.
+fn is_script(path: Str) -> Bool {
+  (_, some(extension)) = path.cut_last('.') else return false
+  extension.lower_ascii() is "js" | "mjs" | "json"
 }

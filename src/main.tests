@@ -756,3 +756,32 @@ test "her script is refused, and the page after it is still updated" with scenar
     expect read_file("menu.JS") == menu
   })
 }
+
+test "a file is refused just if its name, or a link's target, ends as a script's" with scenarios {
+  (ending, is_script) = each(
+    (".js", true),
+    (".mjs", true),
+    (".json", true),
+    (".Js", true),
+    (".MJS", true),
+    (".html.JSON", true),
+    (".js.html", false),
+    (".jsp", false),
+    ("js", false),
+    (".php", false),
+  )
+
+  (named, real) =
+    each(("a{ending}", "a{ending}"), ("link.html", "a{ending}"), ("link{ending}", "a.html"))
+
+  with_site(() => {
+    write_file("./{real}", home)
+    if named != real { link("./{named}", "./{real}") }
+    for option in ["--dry-run", ""] {
+      outcome = run_command("{lists} {option} {named}")
+      expect (outcome == refused("{named}: it's a script or JSON, and not a page")) == is_script
+    }
+
+    expect read_file("./{real}") == if is_script { home } else { updated_home }
+  })
+}
