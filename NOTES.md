@@ -24,6 +24,7 @@
 12. What's out of view never pushes another picture off the first screen.
 13. `shows` changes nothing on my page but `loading`.
 14. A tag with `data-src` is never given a size or a ladder.
+15. My PHP and my scripts keep their bytes.
 
 ## Other rules
 - A tag whose file isn't listed, or is on another site, or that has `data-src`, only gets `loading`, and a
@@ -98,7 +99,8 @@
   and when `src` is narrower than its container although a larger version is listed.
 - A page may be in UTF-8 or a one-byte encoding such as Latin-1, though a `src` is only matched as
   UTF-8. A file with a zero byte, such as a picture or UTF-16, is refused.
-- A page that's a link is updated where it really is, which has to be inside the site's folder.
+- A page that's a link is updated where it really is, which has to be inside the site's folder. It's
+  refused if the link or its target is named like a script.
 - A mistake in a list, such as a repeated row, stops the run before any page is changed. A page that
   fails doesn't stop the others. A page that needs no change isn't rewritten.
 - The lists are UTF-8, and may be separated by commas, semicolons or tabs. Other columns are ignored.

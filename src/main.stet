@@ -136,6 +136,10 @@ fn update_page(file: cli.File, top: Str, site: Site, is_dry_run: Bool) -> u8 {
 
   name = file.text()
   full_path = io.real_path(file.path())
+  if is_script(name) or is_script(full_path) {
+    fail Refusal { message: "{name}: it's a script or JSON, and not a page" }
+  }
+
   path = full_path.strip_prefix(top)
     else fail Refusal { message: "{name}: it isn't inside the site's folder, which --site names" }
 

@@ -775,13 +775,13 @@ test "a file is refused just if its name, or a link's target, ends as a script's
     each(("a{ending}", "a{ending}"), ("link.html", "a{ending}"), ("link{ending}", "a.html"))
 
   with_site(() => {
-    write_file("./{real}", home)
-    if named != real { link("./{named}", "./{real}") }
+    write_file(real, home)
+    if named != real { link(system.any_path(named), system.any_path(real)) }
     for option in ["--dry-run", ""] {
       outcome = run_command("{lists} {option} {named}")
       expect (outcome == refused("{named}: it's a script or JSON, and not a page")) == is_script
     }
 
-    expect read_file("./{real}") == if is_script { home } else { updated_home }
+    expect read_file(real) == if is_script { home } else { updated_home }
   })
 }
