@@ -785,3 +785,12 @@ test "a file is refused just if its name, or a link's target, ends as a script's
     expect read_file(real) == if is_script { home } else { updated_home }
   })
 }
+
+test "her popovers and what's hidden until found take no room" with scenarios {
+  big = images("big")
+  page = "<main><div popover>{big}</div><div hidden=until-found>{big}</div>{images("a")}"
+    + "<div popover=manual>{big}</div>{images("b b")}"
+  with_site(() => {
+    expect loadings(mixed_page(page)) == "eager eager eager eager eager lazy"
+  })
+}
