@@ -144,6 +144,62 @@ test "each picture has the width of its nearest container, whatever is hidden" (
   expect placed(page).map(place => (Int(place.width), place.is_contained())) == expected
 }
 
+table Marking | text: Str                     | hides: Bool {
+  absent      | ""                            | false
+  lookalike   | "popovertarget=menu"          | false
+  described   | "aria-hidden=true"            | false
+  restyled    | "popover style=display:block" | false
+  hidden      | "hidden"                      | true
+  worded      | "hidden=false"                | true
+  until_found | "hidden=until-found"          | true
+  capitals    | "HIDDEN=Until-Found"          | true
+  popover     | "popover"                     | true
+  manual      | "popover=manual"              | true
+  styled      | "style=display:none"          | true
+}
+
+table Holder | name: Str | class: Str {
+  block      | "div"     | ""
+  link       | "span"    | "small"
+  grid       | "div"     | "grid"
+}
+
+// An element's marking is none as often as not, so that much of a page is shown.
+type Markup = enter(Holder, Marking?) | leave | picture(Marking?) | words
+
+data Opened { holder: Holder, is_shown: Bool }
+
+test "a page is laid out as if what's hidden had been cut" (steps: List<Markup>) {
+  var whole = "", cut = "", around = List<Opened>(), shown = List<Bool>()
+  for step in steps {
+    var is_shown = around.last()?.is_shown else true
+    marking = match step {
+      :enter(_, drawn) | :picture(drawn) => drawn else :absent
+      :leave | :words => Marking.absent
+    }
+
+    if marking.hides { is_shown = false }
+    markup: Text = match step {
+      :enter(holder, _) => {
+        around.push(Opened { holder, is_shown })
+        "<{holder.name} class='{holder.class}' §>"
+      }
+      :leave => "</{(around.pop() else continue).holder.name}>"
+      :picture(_) => {
+        shown.push(is_shown)
+        "<img §>"
+      }
+      :words => "word ".repeat(30)
+    }
+
+    whole.add(markup.replace("§", marking.text))
+    if is_shown { cut.add(markup.replace("§", "")) }
+  }
+
+  expect placed(whole).map(place => place.is_shown) == shown
+  expect placed(whole).filter(place => place.is_shown) == placed(cut)
+}
+
 // Two ways to write what a browser lays out alike.
 table Alike | plain: Str              | longer: Str {
   link      | "<img class=small>"     | "<a class=small><img></a>"
