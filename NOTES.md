@@ -64,9 +64,9 @@
 - An `up_to` row belongs to the plain row with the same name, with its classes in the same order. It
   takes nothing from that row, so a blank `columns` is 1 and a blank `shows` is all. A container with no
   plain row is reported at its first line, and a repeated `up_to` at its second.
-- Hidden pictures (`hidden`, an inline `display: none`, `<template>`, `<noscript>`, a closed `<dialog>`
-  or `<details>`, a video's fallback) take no room. Their ladders and `sizes` follow their containers,
-  hidden or not.
+- Hidden pictures (`hidden` or `popover` with any value or none, an inline `display: none`, `<template>`,
+  `<noscript>`, a closed `<dialog>` or `<details>`, a video's fallback) take no room. Their ladders and
+  `sizes` follow their containers, hidden or not. An inline `display` overrides `hidden` and `popover`.
 - Nothing is lazy until after the first real picture that isn't hidden, whether or not that's in view. A
   tag with a missing or blank `src` isn't one. Nor is one whose width and height are each 0 or 1, by the
   file list if it's listed and has no `data-src`, or else by its own attributes, where `1%` isn't 1. A logo

@@ -324,7 +324,9 @@ fn takes_no_room(element: html.Tag) -> Bool {
     "iframe" | "svg" | "canvas" | "video" | "audio" | "select" | "textarea" => true
     "dialog" | "details" if element.get("open") is none => true
     else => {
-      style = appearance.read_style(element.get("style") else "", element.get("hidden"))
+      // The value is left out, since `read_style` takes "until-found" to be displayed.
+      is_marked = element.get("hidden") is not none or element.get("popover") is not none
+      style = appearance.read_style(element.get("style") else "", if is_marked { "" } else { none })
       style.is_displayed == false
     }
   }
