@@ -794,3 +794,12 @@ test "her popovers and what's hidden until found take no room" with scenarios {
     expect loadings(mixed_page(page)) == "eager eager eager eager eager lazy"
   })
 }
+
+test "her thumbnails in closed details take room, and the far ones load late" with scenarios {
+  page = "a b b".words()
+    .map(name => "<details><summary>{images(name)}</summary>{images("big")}</details>")
+    .join("")
+  with_site(() => {
+    expect loadings(mixed_page("<main>{page}")) == "eager eager eager lazy lazy lazy"
+  })
+}
