@@ -158,21 +158,36 @@ table Marking | text: Str                     | hides: Bool {
   styled      | "style=display:none"          | true
 }
 
-table Holder | name: Str | class: Str {
+// `.single` shows one child.
+table Holder | name: Str | attributes: Str {
   block      | "div"     | ""
-  link       | "span"    | "small"
-  grid       | "div"     | "grid"
+  link       | "span"    | "class=small"
+  grid       | "div"     | "class=grid"
+  open       | "details" | "open"
+  closed     | "details" | ""
+  single     | "details" | "class=single"
+  summary    | "summary" | ""
 }
 
 // An element's marking is none as often as not, so that much of a page is shown.
 type Markup = enter(Holder, Marking?) | leave | picture(Marking?) | words
 
-data Opened { holder: Holder, is_shown: Bool }
+data Opened { holder: Holder, is_shown: Bool, has_summary: Bool = false }
 
-test "a page is laid out as if what's hidden had been cut" (steps: List<Markup>) {
+// The cut page has every `details` open.
+fn expect_hidden_as_cut(steps: [Markup]) {
   var whole = "", cut = "", around = List<Opened>(), shown = List<Bool>()
   for step in steps {
     var is_shown = around.last()?.is_shown else true
+    if step is not :leave and edit around.last() is some(parent) {
+      is_summary = step is :enter(:summary, _)
+      if parent.holder is :closed | :single and (parent.has_summary or not is_summary) {
+        is_shown = false
+      }
+
+      if is_summary { parent.has_summary = true }
+    }
+
     marking = match step {
       :enter(_, drawn) | :picture(drawn) => drawn else :absent
       :leave | :words => Marking.absent
@@ -182,7 +197,7 @@ test "a page is laid out as if what's hidden had been cut" (steps: List<Markup>)
     markup: Text = match step {
       :enter(holder, _) => {
         around.push(Opened { holder, is_shown })
-        "<{holder.name} class='{holder.class}' §>"
+        "<{holder.name} {holder.attributes} §>"
       }
       :leave => "</{(around.pop() else continue).holder.name}>"
       :picture(_) => {
@@ -193,11 +208,28 @@ test "a page is laid out as if what's hidden had been cut" (steps: List<Markup>)
     }
 
     whole.add(markup.replace("§", marking.text))
-    if is_shown { cut.add(markup.replace("§", "")) }
+    if is_shown { cut.add(markup.replace("§", "open")) }
   }
 
-  expect placed(whole).map(place => place.is_shown) == shown
-  expect placed(whole).filter(place => place.is_shown) == placed(cut)
+  rows = "container,width,columns,shows\n.grid,900,3,\n.small,150,,\n.single,600,,1"
+  expect placed(whole, rows).map(place => place.is_shown) == shown
+  expect placed(whole, rows).filter(place => place.is_shown) == placed(cut, rows)
+}
+
+test "a page is laid out as if what's hidden had been cut" (steps: List<Markup>) {
+  expect_hidden_as_cut(steps)
+}
+
+// A drawn page seldom has a summary straight inside a `details`, so this puts one there.
+test "closed details are laid out as if they were open, and held only their first summary" (
+  before: List<Markup>,
+  inside: List<Markup>,
+  after: List<Markup>,
+) {
+  details: List<Markup> = [:enter(each(Holder.closed, :single), none)]
+  earlier: List<Markup> = if each(true, false) { [:words, :picture(none)] } else { [] }
+  summary: List<Markup> = [:enter(:summary, none), :picture(none)] + inside + [:leave]
+  expect_hidden_as_cut(before + details + earlier + summary + summary + after)
 }
 
 // Two ways to write what a browser lays out alike.
