@@ -65,8 +65,10 @@
   takes nothing from that row, so a blank `columns` is 1 and a blank `shows` is all. A container with no
   plain row is reported at its first line, and a repeated `up_to` at its second.
 - Hidden pictures (`hidden` or `popover` with any value or none, an inline `display: none`, `<template>`,
-  `<noscript>`, a closed `<dialog>` or `<details>`, a video's fallback) take no room. Their ladders and
-  `sizes` follow their containers, hidden or not. An inline `display` overrides `hidden` and `popover`.
+  `<noscript>`, a closed `<dialog>`, a video's fallback) take no room. Their ladders and `sizes` follow
+  their containers, hidden or not. An inline `display` overrides `hidden` and `popover`.
+- A closed `<details>` is estimated as if it were open and held only its first `<summary>` child, and the
+  rest of it is hidden. For `shows`, that summary is its first child, wherever it's written.
 - Nothing is lazy until after the first real picture that isn't hidden, whether or not that's in view. A
   tag with a missing or blank `src` isn't one. Nor is one whose width and height are each 0 or 1, by the
   file list if it's listed and has no `data-src`, or else by its own attributes, where `1%` isn't 1. A logo

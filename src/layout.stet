@@ -173,6 +173,11 @@ fn Area.add_text(edit self, characters: Size) {
 // room, but gives its pictures the width that they'll have when they're shown.
 type Role = hidden | area | area_in_line | block | in_line
 
+// A closed `details` hides all that it holds, but for its first `summary` child.
+type Fold = unfolded | before_summary | after_summary
+
+type OpenElement { role: Role, fold: Fold }
+
 // What's out of view is opened and closed like the rest, so that its pictures have the same
 // containers. But its text and pictures aren't added, and an empty element has no height.
 type Layout {
@@ -180,7 +185,7 @@ type Layout {
   view: View,
   area: Area,
   outer_areas: List<Area> = [],
-  roles: List<Role> = [],
+  around: List<OpenElement> = [],
 }
 
 // `body` is the container list's entry for it, which applies even if the page leaves out that tag.
@@ -207,9 +212,14 @@ fn shows_on(screen_width: Pixels, listed: Frozen<Container>?) -> Shows? {
 
 // `listed` is the element's entry in the container list.
 fn Layout.open(edit self, element: html.Tag, listed: Frozen<Container>?) {
-  @view.open(element.name, shows_on(@screen_width, listed))
-  role = @role_of(element, listed)
-  @roles.push(role)
+  is_summary = element.name == "summary" and @around.last()?.fold == :before_summary
+  if is_summary { @around[@around.size - 1].fold = :after_summary }
+  @view.open(element.name, shows_on(@screen_width, listed), counts_as_first: is_summary)
+
+  is_hidden = (@is_hidden() and not is_summary) or takes_no_room(element)
+  role = if is_hidden { Role.hidden } else { @role_of(element, listed) }
+  is_folded = not is_hidden and element.name == "details" and element.get("open") is none
+  @around.push(OpenElement { role, fold: if is_folded { :before_summary } else { :unfolded } })
   match role {
     :area => {
       top = @area.start_cell()
@@ -227,7 +237,8 @@ fn Layout.open(edit self, element: html.Tag, listed: Frozen<Container>?) {
 
 fn Layout.close(edit self) {
   @view.close()
-  match @roles.pop() else panic("only an open element is closed") {
+  closed = @around.pop() else panic("only an open element is closed")
+  match closed.role {
     :area => {
       bottom = @leave_area()
       @area.end_cell(bottom)
@@ -289,13 +300,15 @@ fn Layout.add_picture(edit self, dimensions: Dimensions?, listed: Frozen<Contain
 
 fn Layout.takes_room(self) -> Bool { not @is_hidden() and @view.is_in_view() }
 
-fn Layout.is_hidden(self) -> Bool { @roles.last() is some(:hidden) }
+// Whether the innermost element hides what's in it.
+fn Layout.is_hidden(self) -> Bool {
+  @around.last() is some(inner) and (inner.role == :hidden or inner.fold != :unfolded)
+}
 
 fn Layout.is_grid(self) -> Bool { @area.columns > 1 }
 
+// Returns the role of an element that isn't hidden.
 fn Layout.role_of(self, element: html.Tag, listed: Frozen<Container>?) -> Role {
-  if @is_hidden() or takes_no_room(element) { return :hidden }
-
   // These are never cells. Whether their own rows apply mustn't depend on the screen.
   if element.name is "html" | "head" {
     return if listed is none or @area.is_plain_grid { :in_line } else { :area_in_line }
@@ -322,7 +335,7 @@ fn takes_no_room(element: html.Tag) -> Bool {
     "base" | "link" | "meta" | "title" | "script" | "style" | "template" | "datalist" => true
     "noscript" | "noembed" | "noframes" => true
     "iframe" | "svg" | "canvas" | "video" | "audio" | "select" | "textarea" => true
-    "dialog" | "details" if element.get("open") is none => true
+    "dialog" if element.get("open") is none => true
     else => {
       // The value is left out, since `read_style` takes "until-found" to be displayed.
       is_marked = element.get("hidden") is not none or element.get("popover") is not none

@@ -372,6 +372,13 @@ test "shows applies in a hidden container" {
   expect seen("<div hidden><p class=none><img></p><img>") == "- 0"
 }
 
+test "a closed details counts its summary first, and the rest as they're written" {
+  inside = "<img><summary><img></summary><img></details>"
+  expect seen("<details class=one>{inside}<img>") == "0 0 - 400"
+  expect seen("<details class=none>{inside}<img>") == "- - - 0"
+  expect seen("<div class=one><br><details>{inside}</div><img>") == "- - - 0"
+}
+
 test "shows does nothing on a picture's own row" {
   expect seen("<img class=none><br><img>") == "0 400"
 }

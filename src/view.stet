@@ -2,8 +2,9 @@
 import ./containers { Shows }
 
 // An open element. `children_left` is how many of its children may still be in view, counting one
-// that's open, or none if they all may. `is_outer` marks an `html` or a `head` at the page's top.
-type Parent { children_left: Shows?, is_outer: Bool = false }
+// that's open, or none if they all may. `began_full` is true if not even its first is in view.
+// `is_outer` marks an `html` or a `head` at the page's top.
+type Parent { children_left: Shows?, began_full: Bool = false, is_outer: Bool = false }
 
 fn Parent.is_full(self) -> Bool { @children_left == 0 }
 
@@ -23,8 +24,9 @@ fn View.is_parent_full(self) -> Bool { @parents.last() is some(parent) and paren
 
 fn View.is_at_top(self) -> Bool { @parents.last()?.is_outer else true }
 
-// `shows` is from the element's row on this screen.
-pub fn View.open(edit self, name: Str, shows: Shows?) {
+// `shows` is from the element's row on this screen. `counts_as_first` is for the summary of a
+// closed `details`, which is estimated as if nothing came before it.
+pub fn View.open(edit self, name: Str, shows: Shows?, counts_as_first: Bool) {
   is_outer = @is_at_top() and name is "html" | "head"
   if @is_at_top() and not is_outer and not can_be_in_head(name) { @has_body_begun = true }
 
@@ -33,7 +35,14 @@ pub fn View.open(edit self, name: Str, shows: Shows?) {
 
   // An image has no children, so its own row mustn't put it out of view.
   own = if name == "img" { none } else { shows }
-  @parents.push(Parent { children_left: if @is_parent_full() { 0 } else { own }, is_outer })
+  is_left_out = if counts_as_first {
+    @parents.last()?.began_full == true
+  } else {
+    @is_parent_full()
+  }
+
+  children_left: Shows? = if is_left_out { 0 } else { own }
+  @parents.push(Parent { children_left, began_full: children_left == 0, is_outer })
 }
 
 pub fn View.close(edit self) {
