@@ -803,3 +803,20 @@ test "her thumbnails in closed details take room, and the far ones load late" wi
     expect loadings(mixed_page("<main>{page}")) == "eager eager eager lazy lazy lazy"
   })
 }
+
+test "her picture has its own container after an end tag that's left out" with scenarios {
+  (start, width) = each(
+    ("<div class=prints><p>Harbor<dialog class=lightbox><figure>", 1200),
+    ("<main><table><tbody class=prints><tr><td>x<tbody><tr><td>", 1200),
+    ("<main><table><thead><tr><th>Prints<tbody class=prints><tr><td>", 300),
+    ("<main><table><caption class=prints>Harbor<tr><td>", 1200),
+    ("<main><table><colgroup class=prints><col><tr><td>", 1200),
+    ("<main><p class=prints>x<search>", 1200),
+  )
+
+  with_site(() => {
+    page = mixed_page(start + images("a"))
+    expect written(page, "sizes") == [filling(width)]
+    expect page.contains("a.jpg 1200w") == (width == 1200)
+  })
+}
