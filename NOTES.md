@@ -25,6 +25,7 @@
 13. `shows` changes nothing on my page but `loading`.
 14. A tag with `data-src` is never given a size or a ladder.
 15. My PHP and my scripts keep their bytes.
+16. Leaving out an end tag where HTML allows it changes no answer.
 
 ## Other rules
 - A tag whose file isn't listed, or is on another site, or that has `data-src`, only gets `loading`, and a

@@ -75,6 +75,12 @@ pub table is_block(name: Str) -> Bool {
   else                    => false
 }
 
+pub table can_be_in_head(name: Str) -> Bool {
+  "base" or "link" or "meta" or "title" or "style" => true
+  "script" or "noscript" or "noframes" or "template" => true
+  else => false
+}
+
 const substitute: u8 = 0x1a
 
 // A page may be in an older encoding, such as Latin-1. Each byte that isn't UTF-8 is replaced by
@@ -105,14 +111,7 @@ type Outline {
 
 fn Outline.open(edit self, take element: Element) {
   name = element.tag.name
-  if is_block(name) { @close_within(["p"], ["td", "th", "button", "template"]) }
-  match name {
-    "li" => @close_within(["li"], ["ul", "ol", "menu", "template"])
-    "dt" | "dd" => @close_within(["dt", "dd"], ["dl", "template"])
-    "td" | "th" => @close_within(["td", "th"], ["table", "template"])
-    "tr" => @close_within(["tr"], ["table", "template"])
-    else => {}
-  }
+  @close_before(name)
 
   // In HTML itself, <div/> only opens a div.
   is_empty = html.is_void(name)
@@ -127,9 +126,62 @@ fn Outline.open(edit self, take element: Element) {
   }
 }
 
-// A browser puts whatever follows </body> back inside the body.
+// Supplies the end tags that may be left out before this start tag.
+fn Outline.close_before(edit self, name: Str) {
+  if not can_be_in_head(name) { @close_if_current("head") }
+  if name is not "col" | "template" { @close_if_current("colgroup") }
+  if is_block(name) or name is "dialog" | "search" {
+    @close_within(["p"], ["td", "th", "button", "template"])
+  }
+
+  match name {
+    "li" => @close_within(["li"], ["ul", "ol", "menu", "template"])
+    "dt" | "dd" => @close_within(["dt", "dd"], ["dl", "template"])
+    "rt" | "rp" => @close_within(["rt", "rp"], ["ruby", "template"])
+    "option" => @close_in_menu("option")
+    "optgroup" | "hr" => {
+      @close_in_menu("option")
+      @close_in_menu("optgroup")
+    }
+    "td" | "th" => @close_cell()
+    "tr" => @close_row()
+    "caption" | "colgroup" | "col" | "thead" | "tbody" | "tfoot" => @close_section()
+    else => {}
+  }
+}
+
 fn Outline.close_named(edit self, name: Str) {
-  if name is not "body" | "html" { @close_within([name], []) }
+  match name {
+    // A browser puts whatever follows </body> back inside the body.
+    "body" | "html" => {}
+
+    // Its start tag may have been left out.
+    "tbody" => @close_section()
+    else => @close_within([name], [])
+  }
+}
+
+fn Outline.close_in_menu(edit self, name: Str) {
+  @close_within([name], ["select", "datalist", "template"])
+}
+
+// A caption ends wherever a cell would.
+fn Outline.close_cell(edit self) {
+  @close_within(["td", "th", "caption"], ["table", "template"])
+}
+
+fn Outline.close_row(edit self) {
+  @close_cell()
+  @close_within(["tr"], ["table", "template"])
+}
+
+fn Outline.close_section(edit self) {
+  @close_row()
+  @close_within(["thead", "tbody", "tfoot"], ["table", "template"])
+}
+
+fn Outline.close_if_current(edit self, name: Str) {
+  if @open_names.last() == name { @close_within([name], []) }
 }
 
 // Closes the innermost element that has one of `names`, unless one of `fences` is open inside it.
@@ -150,5 +202,7 @@ fn Outline.innermost(self, names: [Str]) -> Size? {
 fn Outline.add_text(edit self, text: Str) {
   var length = 0
   for word in text.words() { length += word.char_count() + 1 }
-  if length > 0 { @events.push(:text(length)) }
+  if length == 0 { return }
+  @close_if_current("head")
+  @events.push(:text(length))
 }

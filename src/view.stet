@@ -1,5 +1,6 @@
 // Follows a page's elements as they open and close, and says whether what comes next is in view.
 import ./containers { Shows }
+import ./outline { can_be_in_head }
 
 // An open element. `children_left` is how many of its children may still be in view, counting one
 // that's open, or none if they all may. `began_full` is true if not even its first is in view.
@@ -53,10 +54,4 @@ pub fn View.close(edit self) {
 
 pub fn View.add_text(edit self) {
   if @is_at_top() { @has_body_begun = true }
-}
-
-table can_be_in_head(name: Str) -> Bool {
-  "base" or "link" or "meta" or "title" or "style" => true
-  "script" or "noscript" or "noframes" or "template" => true
-  else => false
 }
