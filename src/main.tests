@@ -820,3 +820,11 @@ test "her picture has its own container after an end tag that's left out" with s
     expect page.contains("a.jpg 1200w") == (width == 1200)
   })
 }
+
+test "a drawing's label doesn't end the paragraph that the drawing is in" with scenarios {
+  drawing = "<svg><foreignObject><div>Map</div></foreignObject></svg>"
+  with_site(() => {
+    page = mixed_page("<main><p class=prints>{drawing}{images("a")}</p>")
+    expect written(page, "sizes") == [filling(300)]
+  })
+}
