@@ -66,9 +66,11 @@ table children_of(name: Str) -> Str {
   "select"                                  => "option optgroup hr"
   "optgroup"                                => "option"
   "ruby"                                    => "rt rp span"
-  "p" or "span" or "rt" or "rp" or "option" => "span ruby template img"
+  "p" or "span" or "rt" or "rp" or "option" => "span ruby template svg math select img"
+  "svg"                                     => "foreignobject desc"
+  "math"                                    => "mtext mi"
   "img" or "hr" or "col" or "script"        => ""
-  else                                      => "p div ul dl table dialog select ruby span template img"
+  else                                      => "p div ul dl table dialog select ruby span template svg img"
 }
 
 const after_paragraph = "address article aside blockquote details dialog div dl fieldset "
@@ -163,10 +165,17 @@ test "a tree is read the same, whichever of its optional end tags are left out" 
 // first kind of child, which holds its own, and so on.
 test "an element is read the same before any sibling, with or without its end tag" {
   path = each("", "ul", "dl", "table", "table tbody", "table rows", "select", "ruby")
+  start = each(
+    "",
+    "table tbody tr td",
+    "ul li",
+    "dl dd",
+    "p template",
+    "p svg foreignobject",
+    "p math mtext",
+  )
   var parent = Tree {}
-  for name in "{each("", "table tbody tr td", "ul li", "dl dd")} {path}".words() {
-    parent.enter(name)
-  }
+  for name in "{start} {path}".words() { parent.enter(name) }
 
   for first in parent.choices() {
     for second in parent.choices() {
@@ -187,6 +196,11 @@ test "a paragraph ends before each element that the standard names" {
   for name in after_paragraph.trim_suffix("/").words() {
     expect sketch("<p>x<{name}>") == sketch("<p>x</p><{name}>")
   }
+}
+
+test "a rule in a menu, or a block in an object, doesn't end the paragraph around it" {
+  expect sketch("<p><select><option><hr></select><img>") == "p(select(option()hr())img()"
+  expect sketch("<p><object><div></div></object><img>") == "p(object(div())img()"
 }
 
 test "a head ends where the body begins" {
