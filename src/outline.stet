@@ -126,14 +126,18 @@ fn Outline.open(edit self, take element: Element) {
   }
 }
 
+// A block inside one of these ends no paragraph outside it. The last nine hold HTML in a drawing or
+// a formula.
+const paragraph_fences: [Str] = [
+  "td", "th", "caption", "button", "template", "select", "object", "foreignobject", "desc", "title",
+  "mi", "mo", "mn", "ms", "mtext", "annotation-xml",
+]
+
 // Supplies the end tags that may be left out before this start tag.
 fn Outline.close_before(edit self, name: Str) {
   if not can_be_in_head(name) { @close_if_current("head") }
   if name is not "col" | "template" { @close_if_current("colgroup") }
-  if is_block(name) or name is "dialog" | "search" {
-    @close_within(["p"], ["td", "th", "button", "template"])
-  }
-
+  if is_block(name) or name is "dialog" | "search" { @close_within(["p"], paragraph_fences) }
   match name {
     "li" => @close_within(["li"], ["ul", "ol", "menu", "template"])
     "dt" | "dd" => @close_within(["dt", "dd"], ["dl", "template"])
