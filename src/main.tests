@@ -828,3 +828,14 @@ test "a drawing's label doesn't end the paragraph that the drawing is in" with s
     expect written(page, "sizes") == [filling(300)]
   })
 }
+
+test "of a closed lightbox at the top of her page, only the first picture loads at once"
+    with scenarios {
+  page = "<dialog class=lightbox>{images("big a b")}</dialog>"
+    + "<main><p>{"<br>x".repeat(40)}</p>{images("a b")}"
+  with_site(() => {
+    expect loadings(mixed_page(page)) == "eager lazy lazy eager lazy"
+    expect loadings(mixed_page("<div class=lightbox>{images("big a")}</div><main>{images("b")}"))
+      == "eager lazy eager"
+  })
+}
