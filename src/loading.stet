@@ -14,18 +14,27 @@ fn Candidate.is_seen(self) -> Bool { @is_real and @estimate.place.is_shown }
 pub fn choose(tags: [Candidate]) -> List<Loading> {
   claim result.size == tags.size
   claim every at, tag in tags {
-    (result[at] == :lazy)
-      == (not tag.estimate.is_on_first_screen and tags[..at].any(earlier => earlier.is_seen()))
+    is_first_seen = tag.is_seen() and not tags[..at].any(earlier => earlier.is_seen())
+    is_exempt = is_first_seen or not tags[..at].any(earlier => earlier.is_real)
+    (result[at] == :lazy) == (not tag.estimate.is_on_first_screen and not is_exempt)
   }
 
   // Nobody waits for the first picture, or for one on the first screen.
   claim if tags.size > 0 { result[0] == :eager }
+  claim if tags.find_where(tag => tag.is_real) is some(first) { result[first] == :eager }
   claim if tags.find_where(tag => tag.is_real and tag.estimate.place.is_shown) is some(first) {
     result[first] == :eager
   }
 
   claim every at, tag in tags {
     if tag.estimate.is_on_first_screen { result[at] == :eager }
+  }
+
+  // Off the first screen, the only real pictures that load at once are those two.
+  claim every at, tag in tags {
+    if tag.is_real and not tag.estimate.is_on_first_screen and result[at] == :eager {
+      tags.find_where(each => each.is_real) == at or tags.find_where(each => each.is_seen()) == at
+    }
   }
 
   var choices = List<Loading>(), has_seen_one = false

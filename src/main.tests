@@ -630,7 +630,7 @@ test "a page's first picture loads at once even in a lightbox" with scenarios {
   (box, between, expected) = each(
     ("div", "", "eager lazy eager"),
     ("div", "word ".repeat(2000), "eager lazy lazy"),
-    ("dialog", "", "eager eager eager"),
+    ("dialog", "", "eager lazy eager"),
   )
 
   page = "<main><{box} class=lightbox>{images("tall b")}</{box}>{between}{images("c")}"

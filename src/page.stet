@@ -75,8 +75,7 @@ pub fn updates(page: [u8], path: Str, site: Site) -> List<Update> {
 
   spec estimated = layout.estimates(found, measured, site.containers, site.screens)
   claim every at, update in result {
-    is_late = not estimated[at].is_on_first_screen
-      and result[..at].any(earlier => earlier.place.is_shown and earlier.image.is_real())
+    is_late = not estimated[at].is_on_first_screen and not is_exempt(result[..at], update)
     update.value(:loading) == if is_late { "lazy".bytes } else { "eager".bytes }
   }
 
@@ -101,6 +100,14 @@ pub fn updates(page: [u8], path: Str, site: Site) -> List<Update> {
 
   // Nobody waits for the first picture, or for one on the first screen of any screen.
   claim if result.size > 0 { result[0].value(:loading) == "eager".bytes }
+  claim if result.find_where(update => update.image.is_real()) is some(first) {
+    result[first].value(:loading) == "eager".bytes
+  }
+
+  claim if result.find_where(update => update.is_seen()) is some(first) {
+    result[first].value(:loading) == "eager".bytes
+  }
+
   claim every screen in site.screens {
     every at, place in layout.places(found, measured, site.containers, screen.width) {
       if place.is_in_view and place.top < screen.height {
@@ -109,14 +116,13 @@ pub fn updates(page: [u8], path: Str, site: Site) -> List<Update> {
     }
   }
 
-  // After the first picture, one that's out of view on every screen is never fetched early.
+  // But for the first pictures, one that's out of view on every screen is never fetched early.
   claim every at, update in result {
     is_out_of_view = every screen in site.screens {
       not layout.places(found, measured, site.containers, screen.width)[at].is_in_view
     }
 
-    if is_out_of_view
-        and result[..at].any(earlier => earlier.place.is_shown and earlier.image.is_real()) {
+    if is_out_of_view and not is_exempt(result[..at], update) {
       update.value(:loading) == "lazy".bytes
     }
   }
@@ -144,6 +150,14 @@ pub fn updates(page: [u8], path: Str, site: Site) -> List<Update> {
   }
 
   written
+}
+
+spec fn Update.is_seen(self) -> Bool { @place.is_shown and @image.is_real() }
+
+// Whether a tag that follows `earlier` loads at once whatever the estimate.
+spec fn is_exempt(earlier: [Update], update: Update) -> Bool {
+  not earlier.any(each => each.image.is_real())
+    or (update.is_seen() and not earlier.any(each => each.is_seen()))
 }
 
 // Whether a tag that gets no ladder may have this attribute changed.

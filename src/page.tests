@@ -137,7 +137,7 @@ test "a page in Latin-1 keeps its bytes" {
     == concat([before, " loading=\"eager\">", [0xff]])
 }
 
-// `is_picture` is whether a visitor would see a picture there.
+// `is_picture` is whether a visitor would see a picture there, if it weren't hidden.
 table Sight   | text: Str                                      | is_picture: Bool {
   photograph  | "<img src=img/harbor.jpg>"                     | true
   shrunk      | "<img src=img/harbor.jpg width=1 height=1>"    | true
@@ -155,16 +155,18 @@ table Sight   | text: Str                                      | is_picture: Boo
   counter     | "<img src=//x.example/c.gif width=1 height=1>" | false
   closed_up   | "<img src=c.gif height=0 width=1/>"            | false
   with_units  | "<img src=../c.gif width=' 0px' height=1PX>"   | false
-  hidden      | "<img src=img/harbor.jpg hidden>"              | false
+  hidden      | "<img src=img/harbor.jpg hidden>"              | true
+  boxed       | "<dialog><img src=x.jpg></dialog>"             | true
 }
 
-test "below the first screen, just the tags after the first real picture load late" (
+test "below the first screen, all loads late after the first real picture but the first shown" (
   sights: List<Sight>,
 ) {
   page = updated("<main><p>{"word ".repeat(1000)}</p>{sights.map(sight => sight.text).join("")}")
   first = sights.find_where(sight => sight.is_picture) else sights.size
+  first_shown = sights.find_where(sight => sight.is_picture and sight is not :hidden | :boxed)
   for at, value in values(page, "loading") {
-    expect value == if at <= first { "eager" } else { "lazy" }
+    expect value == if at <= first or first_shown == at { "eager" } else { "lazy" }
   }
 
   expect updated(page) == page
