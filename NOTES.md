@@ -1,17 +1,14 @@
 # Notes
 
 ## Open questions
-- What if a lightbox comes before the page's other pictures? `shows` would have all of its pictures load
-  late, but rule 4 has the page's first one load at once. For now rule 4 wins, as it does for any picture
-  below the first screen: the lightbox's first picture is `eager`, and counts as the page's first. If the
-  lightbox is hidden too, all of its pictures are `eager`. Put it after the first picture to avoid both.
+None.
 
 ## Rules that must always hold
 1. A visitor never gets another picture, or another crop, in place of the one that I chose.
 2. Every width that's written on my page is the one that my file list gives for that file.
 3. My captions, alternative text, other attributes and all the rest of the page keep their bytes.
-4. A page's first real picture always loads immediately, even if it's out of view, and so does any that's
-   estimated to begin in view on the first screen of any of my screens.
+4. A page's first real picture, and the first that isn't hidden, always load at once, even if they're out
+   of view. So does any that's estimated to begin in view on the first screen of any of my screens.
 5. A ladder has no near duplicates, and leaves out no size that would be useful.
 6. A page is never left half written, and a dry run writes nothing.
 7. Running it again changes nothing.
@@ -70,7 +67,7 @@
   their containers, hidden or not. An inline `display` overrides `hidden` and `popover`.
 - A closed `<details>` is estimated as if it were open and held only its first `<summary>` child, and the
   rest of it is hidden. For `shows`, that summary is its first child, wherever it's written.
-- Nothing is lazy until after the first real picture that isn't hidden, whether or not that's in view. A
+- Nothing is lazy until after the first real picture, hidden or not, so nothing is on a page with none. A
   tag with a missing or blank `src` isn't one. Nor is one whose width and height are each 0 or 1, by the
   file list if it's listed and has no `data-src`, or else by its own attributes, where `1%` isn't 1. A logo
   is one.

@@ -9,8 +9,9 @@ pub data Candidate { estimate: Estimate, is_real: Bool }
 
 fn Candidate.is_seen(self) -> Bool { @is_real and @estimate.place.is_shown }
 
-// Returns a choice for each of a page's image tags. One that's hidden or isn't real doesn't use up
-// the exception for the first picture, since a visitor would then wait for the first that she sees.
+// Returns a choice for each of a page's image tags. Whatever the estimate, the first real picture
+// loads at once, with every tag before it. So does the first that isn't hidden, since a visitor
+// would otherwise wait for the first that she sees.
 pub fn choose(tags: [Candidate]) -> List<Loading> {
   claim result.size == tags.size
   claim every at, tag in tags {
@@ -37,11 +38,14 @@ pub fn choose(tags: [Candidate]) -> List<Loading> {
     }
   }
 
-  var choices = List<Loading>(), has_seen_one = false
+  var choices = List<Loading>(), has_real_one = false, has_seen_one = false
   for done, tag in tags {
+    invariant has_real_one == tags[..done].any(earlier => earlier.is_real)
     invariant has_seen_one == tags[..done].any(earlier => earlier.is_seen())
 
-    choices.push(if has_seen_one and not tag.estimate.is_on_first_screen { :lazy } else { :eager })
+    is_exempt = not has_real_one or (tag.is_seen() and not has_seen_one)
+    choices.push(if is_exempt or tag.estimate.is_on_first_screen { :eager } else { :lazy })
+    if tag.is_real { has_real_one = true }
     if tag.is_seen() { has_seen_one = true }
   }
 
