@@ -839,3 +839,13 @@ test "of a closed lightbox at the top of her page, only the first picture loads 
       == "eager lazy eager"
   })
 }
+
+test "a lightbox after each of her thumbnails doesn't move them" with scenarios {
+  (start, box) = each(("<div class=grid>", "a"), ("<main>", "a"), ("<main>", "div"))
+  pair = "{images("t")}<{box} class=lightbox>{images("big")}</{box}>"
+  with_site(() => {
+    expect loadings(mixed_page(start + pair.repeat(5), "--screen-height 150"))
+      == "eager lazy ".repeat(4) + "lazy lazy"
+    expect mixed_page(start + pair.repeat(16)).count("eager") == 16
+  })
+}
