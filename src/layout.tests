@@ -383,9 +383,19 @@ test "shows does nothing on a picture's own row" {
   expect seen("<img class=none><br><img>") == "0 400"
 }
 
-test "a container takes its cell or its part of a line, even if it shows nothing" {
-  expect seen("<div class=strip><p class=none><img></p><img><img><img></div><img>") == "- 0 0 - 200"
-  expect seen("<main><img class=side><a class=none></a><img class=side>") == "0 100"
+test "a container that shows nothing is still a child, but takes no room" {
+  name = each("a", "div", "details")
+  box = "<{name} class=none><img></{name}>"
+  expect seen("<div class=strip>{box}<img><img><img></div><img>") == "- 0 0 - 200"
+  expect seen("<main><img class=side>{box}<img class=side>") == "0 - 0"
+  expect seen("<div class=pair>{box}<img><img><img>", "{showing}\n.pair,600,2,,") == "- 0 0 200"
+  expect placed("<div class=strip>{box}", showing).map(place => (Int(place.width), place.is_shown))
+    == [(600, name != "details")]
+}
+
+test "a container only gives up its room on a screen where it shows nothing" {
+  page = "<img class=side><div class=side></div><img class=side>"
+  expect (seen(page, showing, 501), seen(page, showing, 500)) == ("0 100", "0 0")
 }
 
 test "each screen has its own row's shows" {

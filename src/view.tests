@@ -43,7 +43,8 @@ const blank: Counts = [none; 5]
 // `position` is which of its parent's children it is, from 0.
 data Opened { kind: Kind, position: Int, children: Int = 0 }
 
-// `cut` is the page without what's out of view, and `in_view` has an item for each picture.
+// `cut` is the page without what's out of view, or any container that shows 0. `in_view` has an
+// item for each picture.
 data Drawn { whole: Text, cut: Text, in_view: List<Bool> }
 
 // Whether something is in view if it comes next in the last of `around`.
@@ -57,6 +58,10 @@ fn is_next_in_view(around: [Opened], counts: Counts) -> Bool {
   true
 }
 
+fn shows_nothing(kind: Kind, counts: Counts) -> Bool {
+  kind != :unlisted and counts[Int(kind)] == 0
+}
+
 fn draw(steps: [Step], counts: Counts) -> Drawn {
   var drawn = Drawn { whole: "", cut: "", in_view: [] }
   var around: List<Opened> = [Opened { kind: :unlisted, position: 0 }]
@@ -67,6 +72,7 @@ fn draw(steps: [Step], counts: Counts) -> Drawn {
     markup: Text = match step {
       :enter(kind) => {
         around.push(Opened { kind, position })
+        if shows_nothing(kind, counts) { is_in_view = false }
         "<{kind.name} class='{kind.class}'>"
       }
       :leave => {
@@ -74,7 +80,7 @@ fn draw(steps: [Step], counts: Counts) -> Drawn {
         closed = around.pop() else panic("it's open")
         var before = copy around
         before[before.size - 1].children = closed.position
-        is_in_view = is_next_in_view(before, counts)
+        is_in_view = is_next_in_view(before, counts) and not shows_nothing(closed.kind, counts)
         "</{closed.kind.name}>"
       }
       :picture(kind) => {
@@ -98,11 +104,7 @@ fn placed(markup: Str, list: Str, screen_width: Pixels) -> List<Place> {
   layout.places(outline.events(markup), dimensions, containers.parse(header + list), screen_width)
 }
 
-test "a page is laid out as if what's out of view on that screen had been cut" (
-  steps: List<Step>,
-  wide: Counts,
-  narrow: Counts,
-) {
+fn expect_laid_out_as_cut(steps: [Step], wide: Counts, narrow: Counts) {
   for (screen_width, counts) in [(Pixels(501), wide), (Pixels(500), narrow)] {
     drawn = draw(steps, counts)
     found = placed(drawn.whole, rows(wide) + rows(narrow, "500"), screen_width)
@@ -112,10 +114,36 @@ test "a page is laid out as if what's out of view on that screen had been cut" (
   }
 }
 
-test "shows never moves a picture down" (steps: List<Step>, counts: Counts) {
+test "a page is laid out as if what's out of view on that screen had been cut" (
+  steps: List<Step>,
+  wide: Counts,
+  narrow: Counts,
+) {
+  expect_laid_out_as_cut(steps, wide, narrow)
+}
+
+// A drawn page seldom has such a container between two pictures in view, so this puts one there.
+test "a container that shows 0 on a screen is cut too, wherever it is" (
+  before: List<Step>,
+  after: List<Step>,
+) {
+  kind = each(Kind.block, :grid, :link)
+  var narrow = blank
+  narrow[Int(kind)] = 0
+  middle: List<Step> = [:picture(:link), :enter(kind), :picture(:link), :leave, :picture(:link)]
+  expect_laid_out_as_cut(before + middle + after, blank, narrow)
+}
+
+// A container that shows 0 gives up its cell, which may bring a taller picture into an earlier row.
+test "a shows above 0 never moves a picture down" (steps: List<Step>, counts: Counts) {
   markup = draw(steps, counts).whole
   screen_width = Pixels(each(390, 1440))
-  without = placed(markup, rows(blank), screen_width)
+  var zeros = blank
+  for at, count in counts {
+    if count == 0 { zeros[at] = 0 }
+  }
+
+  without = placed(markup, rows(zeros), screen_width)
   for at, place in placed(markup, rows(counts), screen_width) {
     expect place.top <= without[at].top
   }
