@@ -23,6 +23,7 @@ None.
 14. A tag with `data-src` is never given a size or a ladder.
 15. My PHP and my scripts keep their bytes.
 16. Leaving out an end tag where HTML allows it changes no answer.
+17. A container that shows 0 takes no room in the estimate.
 
 ## Other rules
 - A tag whose file isn't listed, or is on another site, or that has `data-src`, only gets `loading`, and a

@@ -170,8 +170,9 @@ fn Area.add_text(edit self, characters: Size) {
 }
 
 // What has to be done when an element closes. A hidden element has an area too, which takes no
-// room, but gives its pictures the width that they'll have when they're shown.
-type Role = hidden | area | area_in_line | block | in_line
+// room, but gives its pictures the width that they'll have when they're shown. So does a container
+// that shows 0, which is `collapsed`, and whose pictures are out of view but not hidden.
+type Role = hidden | collapsed | area | area_in_line | block | in_line
 
 // A closed `details` hides all that it holds, but for its first `summary` child.
 type Fold = unfolded | before_summary | after_summary
@@ -229,7 +230,7 @@ fn Layout.open(edit self, element: html.Tag, listed: Frozen<Container>?) {
       top = @area.add_inline(@room_for(listed), 0)
       @enter_area(listed, top)
     }
-    :hidden => @enter_area(listed, @area.line_top)
+    :hidden | :collapsed => @enter_area(listed, @area.line_top)
     :block => @area.end_line()
     :in_line => {}
   }
@@ -247,7 +248,7 @@ fn Layout.close(edit self) {
       bottom = @leave_area()
       @area.extend_line(bottom)
     }
-    :hidden => _ = @leave_area()
+    :hidden | :collapsed => _ = @leave_area()
     :block => @area.end_line()
     :in_line => {}
   }
@@ -310,9 +311,10 @@ fn Layout.is_grid(self) -> Bool { @area.columns > 1 }
 // Returns the role of an element that isn't hidden.
 fn Layout.role_of(self, element: html.Tag, listed: Frozen<Container>?) -> Role {
   // These are never cells. Whether their own rows apply mustn't depend on the screen.
-  if element.name is "html" | "head" {
-    return if listed is none or @area.is_plain_grid { :in_line } else { :area_in_line }
-  }
+  is_outer = element.name is "html" | "head"
+  if is_outer and (listed is none or @area.is_plain_grid) { return :in_line }
+  if element.name != "img" and shows_on(@screen_width, listed) == 0 { return :collapsed }
+  if is_outer { return :area_in_line }
 
   if @is_grid() {
     return if element.name == "br" { :in_line } else { :area }
