@@ -98,3 +98,38 @@ awk 'BEGIN {
 
 "$PROGRAM" $lists tangled.html > out
 grep -qx 'tangled.html: updated 1 of 1 image tag' out
+
+# A script changes every picture, so each loses its ladder.
+sed 's/<img /<img data-src /' gallery.html > scripted.html
+"$PROGRAM" $lists scripted.html > out 2> err
+[ "$(grep -c 'the tag has data-src' err)" = $pictures ]
+sed 's/<img /<img data-src /; s/ srcset=.* loading=/ loading=/' gallery.html | cmp - scripted.html
+
+# Each thumbnail is in a summary, in a table with no end tags, after some PHP and before a lightbox.
+printf 'container,width,shows\nmain,1200,\n.lightbox,1400,0\n' > mixed.csv
+awk -v n=$pictures 'BEGIN {
+  print "<main><table><caption>Prints"
+  for (i = 0; i < n; i++) {
+    printf "<tbody><tr><td><p><?php if ($n > 0) echo \"<img src=img/p%d-450.jpg>\"; ?>\n", i
+    printf "<details><summary><img src=img/p%d-450.jpg></summary></details>\n", i
+    printf "<div class=lightbox><img src=img/p%d-3600.jpg></div>\n", i
+  }
+}' > mixed.html
+
+grep php mixed.html > code
+"$PROGRAM" --files files.csv --containers mixed.csv mixed.html > out 2> err
+grep -qx 'mixed.html: updated 40,000 of 40,000 image tags' out
+grep php mixed.html | cmp - code
+
+# The caption and each line of code are 24 pixels tall, and each thumbnail is 300.
+[ "$(grep -c 'loading="eager"' mixed.html)" = 3 ]
+
+# One long stretch of code mustn't be searched again for each of its tags.
+awk 'BEGIN {
+  printf "<?php if ($n > 0) echo \""
+  for (i = 0; i < 500000; i++) printf "<img src=img/p0-3600.jpg>"
+  print "\"; ?><main><img src=img/p0-3600.jpg>"
+}' > code.html
+
+"$PROGRAM" $lists code.html > out
+grep -qx 'code.html: updated 1 of 1 image tag' out
