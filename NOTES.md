@@ -1,7 +1,8 @@
 # Notes
 
 ## Open questions
-None.
+- Should an old value that holds PHP always be kept? Most are, as the `>` of `?>` looks like a typo. But
+  `sizes="(max-width: <?= $w ?>px) 100vw"` shows none, so rule 8 wins for now, and it's replaced whole.
 
 ## Rules that must always hold
 1. A visitor never gets another picture, or another crop, in place of the one that I chose.
@@ -21,7 +22,7 @@ None.
 12. What's out of view never pushes another picture off the first screen.
 13. `shows` changes nothing on my page but `loading`.
 14. A tag with `data-src` is never given a size or a ladder.
-15. My PHP and my scripts keep their bytes.
+15. An image tag in my PHP or my scripts keeps its bytes.
 16. Leaving out an end tag where HTML allows it changes no answer.
 17. A container that shows 0 takes no room in the estimate.
 

@@ -1,5 +1,7 @@
 # Reviews
 
+Bugs 1 to 5 below have been fixed, and the owner has settled points 1, 2, 3, 9 and 10.
+
 ## 2027-01-07, of 11141dd
 Tried on the built program: 34 spellings of `shows`, and odd CSV; slideshows and lightboxes in many kinds of
 markup; lookalike tags in comments, scripts and attributes; odd addresses; links, cut files, and four runs at
