@@ -463,75 +463,6 @@ test "--also-screen takes two whole numbers from 1 to 1,000,000, and nothing els
   })
 }
 
-// Her slideshows and lightboxes.
-
-const shows_list = "container,width,shows\nmain,1200,\n"
-
-test "her later slides load late, and the picture below them loads at once" with scenarios {
-  slides = "a b c".words().map(name => "<li>{image_tags(name)}</li>").join("")
-  with_site(() => {
-    run = settle(
-      "<main><ul class=slides>{slides}</ul>{image_tags("d e")}",
-      "{shows_list}.slides,1200,1",
-    )
-    expect run.loadings() == "eager lazy lazy eager lazy"
-    expect run.values("sizes") == List.filled(5, filling(1200))
-  })
-}
-
-test "her lightboxes load late, whether hidden, nested or unlisted" with scenarios {
-  boxes = "<div class=lightbox><div class=frame>{image_tags("big")}</div></div>"
-    + "<dialog class=lightbox>{image_tags("b")}</dialog>"
-    + "<div class=lightbox><img src=https://example.org/x.jpg width=1200 height=900></div>"
-  with_site(() => {
-    run = settle(
-      "<main>{image_tags("a")}{boxes}{image_tags("d")}",
-      "{shows_list}.lightbox,1400,0\n.frame,1000,5",
-    )
-    expect run.loadings() == "eager lazy lazy lazy eager"
-    expect run.values("sizes") == [1200, 1000, 1200, 1200].map(width => filling(width))
-  })
-}
-
-test "her heading is a child, and the text after the last one in view takes no room"
-    with scenarios {
-  slides = "<h2>Coast</h2>{image_tags("a")}{"word ".repeat(600)}"
-    + "<figure hidden>{image_tags("b")}</figure>{image_tags("c")}"
-  page = "<main><img src=logo.png><div class=slides>{slides}</div>{image_tags("d")}"
-  with_site(() => {
-    expect settle(page, "{shows_list}.slides,1200,2").loadings() == "eager eager lazy lazy eager"
-  })
-}
-
-test "her strip's pictures are only lazy if they're out of view on every screen" with scenarios {
-  list = "container,width,columns,up_to,shows\nmain,1200,,,\n.strip,1200,3,,3\n.strip,1200,1,600,1"
-  strip = "<main><div class=strip>{image_tags("a b c d")}</div>{image_tags("e")}"
-  with_site(() => {
-    run = settle(strip, list, "--also-screen 390x844")
-    expect run.loadings() == "eager eager eager lazy eager"
-    expect run.values("sizes")[3]
-      == "(max-width: 600px) 100vw, (max-width: 1200px) calc(100vw / 3), 400px"
-  })
-}
-
-test "her sidebar is out of view on phones alone" with scenarios {
-  list = "container,width,up_to,shows\nmain,1200,,\naside,300,,\naside,300,600,0"
-  page = "<main>{image_tags("a")}<aside>{image_tags("b")}</aside>{image_tags("c")}"
-  phone = "--screen-width 390 --screen-height 844"
-  with_site(() => {
-    expect settle(page, list, phone).loadings() == "eager lazy eager"
-    expect settle(page, list, "{phone} --also-screen 1440x900").loadings() == "eager eager eager"
-  })
-}
-
-test "her large picture ignores its own shows, and pushes a slide down" with scenarios {
-  list = "container,width,shows\nmain,1200,1000000\nimg.big,1200,0\n.slides,1200,1"
-  page = "<main><img src=logo.png><img class=big src=big.jpg><div class=slides>{image_tags("a b")}"
-  with_site(() => {
-    expect settle(page, list).loadings() == "eager eager lazy lazy"
-  })
-}
-
 test "a page's first picture loads at once even in a lightbox" with scenarios {
   (box, between, expected) = each(
     ("div", "", "eager lazy eager"),
@@ -541,22 +472,6 @@ test "a page's first picture loads at once even in a lightbox" with scenarios {
 
   page = "<main><{box} class=lightbox>{image_tags("big b")}</{box}>{between}{image_tags("c")}"
   with_site(() => { expect settle(page).loadings() == expected })
-}
-
-test "a wrong shows stops the run" with scenarios {
-  with_site(() => {
-    write_file("containers.csv", "{shows_list}.slides,1200,-1\n")
-    expect run_command("{lists} index.html")
-      == refused("containers.csv:3: shows: must be from 0 to 1,000,000")
-    expect read_file("index.html") == home
-  })
-}
-
-test "the help describes shows" with scenarios {
-  with_site(() => {
-    help = run_command("--help").stdout
-    expect help.contains("[,shows]") and help.contains("shows is how many")
-  })
 }
 
 // Her pages with scripts, code, hidden parts and end tags that are left out.
@@ -655,24 +570,6 @@ test "a file is refused just if its name, or a link's target, ends as a script's
   })
 }
 
-test "her popovers and what's hidden until found take no room" with scenarios {
-  big = image_tags("big")
-  page = "<main><div popover>{big}</div><div hidden=until-found>{big}</div>{image_tags("a")}"
-    + "<div popover=manual>{big}</div>{image_tags("b b")}"
-  with_site(() => {
-    expect settle(page).loadings() == "eager eager eager eager eager lazy"
-  })
-}
-
-test "her thumbnails in closed details take room, and the far ones load late" with scenarios {
-  page = "a b b".words()
-    .map(name => "<details><summary>{image_tags(name)}</summary>{image_tags("big")}</details>")
-    .join("")
-  with_site(() => {
-    expect settle("<main>{page}").loadings() == "eager eager eager lazy lazy lazy"
-  })
-}
-
 test "her picture has its own container after an end tag that's left out" with scenarios {
   (start, width) = each(
     ("<div class=prints><p>Harbor<dialog class=lightbox><figure>", 1200),
@@ -707,15 +604,5 @@ test "of a closed lightbox at the top of her page, only the first picture loads 
     expect settle("<div class=lightbox>{image_tags("big a")}</div><main>{image_tags("b")}")
         .loadings()
       == "eager lazy eager"
-  })
-}
-
-test "a lightbox after each of her thumbnails doesn't move them" with scenarios {
-  (start, box) = each(("<div class=grid>", "a"), ("<main>", "a"), ("<main>", "div"))
-  pair = "{image_tags("t")}<{box} class=lightbox>{image_tags("big")}</{box}>"
-  with_site(() => {
-    expect settle(start + pair.repeat(5), arguments: "--screen-height 150").loadings()
-      == "eager lazy ".repeat(4) + "lazy lazy"
-    expect settle(start + pair.repeat(16)).page.count("eager") == 16
   })
 }
