@@ -502,31 +502,6 @@ test "a file that isn't listed is still a mistake in a tag with data-src" with s
   })
 }
 
-test "her PHP keeps its bytes, and the rest of its page is updated" with scenarios {
-  code = """
-    <main>
-    <?php if ($n > 0) \{ echo "<img src='big.jpg'>"; } ?>
-    <?= $n > 1 ? "<img src='big.jpg'>" : "" ?>
-    <?php if ($sale) \{ ?>
-
-    """
-  rest = "\n<?php } ?>\n</main>\n"
-  updated = `<img src="b.jpg" width="1200" height="500" srcset="b.jpg 1200w" `
-    + "sizes=\"{filling(1200)}\" {eager}>"
-  with_site(() => {
-    expect run_on("{code}<img src=\"b.jpg\">{rest}")
-      == CommandResult { stdout: "index.html: updated 1 of 1 image tag\n" }
-    expect read_file("index.html") == code + updated + rest
-  })
-}
-
-test "PHP inside an image tag keeps its bytes" with scenarios {
-  attribute = each("alt=<?= $photo->title ?>", `loading="<?= $i ? "lazy" : "eager" ?>"`)
-  with_site(() => {
-    expect settle("<main><img src=a.jpg {attribute}>").page.ends_with(" src=a.jpg {attribute}>")
-  })
-}
-
 const menu = `box.innerHTML = "<img src='a.jpg'>";`
 
 test "her script is refused, and the page after it is still updated" with scenarios {

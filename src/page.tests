@@ -1,45 +1,6 @@
 import html
+import ./helpers { Room, Sight, file_list, test_site, updated, updated_bytes, values, warnings }
 import ./report
-
-const file_list = """
-  path,width,height,bytes
-  img/harbor.jpg,1600,1067,400000
-  img/harbor-1500.jpg,1500,1000,370000
-  img/harbor-800.jpg,800,533,110000
-  img/harbor-600.jpg,600,600,90000
-  img/harbor-400.jpg,400,267,30000
-  img/harbor-300.jpg,300,300,20000
-  "img/a, b.png",900,1350,50000
-  spacer.gif,1,1,43
-  rule.gif,900,1,60
-  logo.png,200,50,3000
-  """
-
-fn test_site() -> Site {
-  Site {
-    catalog: catalog.parse(file_list),
-    containers: containers.parse("container,width,columns\nmain,900,\n.grid,900,3"),
-    screens: [Dimensions { width: 1440, height: 900 }],
-  }
-}
-
-fn updated_bytes(page: [u8], path: Str = "index.html") -> List<u8> {
-  apply(page, updates(page, path, test_site()))
-}
-
-fn updated(page: Str, path: Str = "index.html") -> Text { updated_bytes(page, path).utf8_lossy() }
-
-fn warnings(page: Str) -> List<Text> {
-  report.warnings("index.html", updates(page, "index.html", test_site()), test_site().catalog)
-}
-
-// Returns what a browser reads for this attribute in each image tag, or "-" where there's none.
-fn values(page: Str, attribute: Str) -> List<Text> {
-  html.tokens(page).filter_map(token => {
-    :start(start) = token else return none
-    if start.name == "img" { copy (start.get(attribute) else "-") } else { none }
-  })
-}
 
 test "a tag gets its dimensions, its ladder and its container's width" {
   expect updated("<main><img src=img/harbor.jpg alt='Dawn'></main>")
@@ -135,28 +96,6 @@ test "a page in Latin-1 keeps its bytes" {
   before = concat([[0xe9], "<img alt='", [0xe9], "'"])
   expect updated_bytes(concat([before, ">", [0xff]]))
     == concat([before, " loading=\"eager\">", [0xff]])
-}
-
-// `is_picture` is whether a visitor would see a picture there, if it weren't hidden.
-table Sight   | text: Str                                      | is_picture: Bool {
-  photograph  | "<img src=img/harbor.jpg>"                     | true
-  shrunk      | "<img src=img/harbor.jpg width=1 height=1>"    | true
-  logo        | "<img src=logo.png>"                           | true
-  rule        | "<img src=rule.gif>"                           | true
-  unlisted    | "<img src=x.jpg>"                              | true
-  narrow      | "<img src=x.jpg width=1>"                      | true
-  two_high    | "<img src=x.jpg width=1 height=2>"             | true
-  two_wide    | "<img src=//x.example/x.jpg width=2 height=0>" | true
-  share       | "<img src=x.jpg width=1% height=1%>"           | true
-  placeholder | "<img src='data:image/gif;base64,R0lGOD'>"     | true
-  empty       | "<img id=zoom>"                                | false
-  blank       | "<img src=' ' width=900 height=600>"           | false
-  spacer      | "<img src=spacer.gif width=900 height=600>"    | false
-  counter     | "<img src=//x.example/c.gif width=1 height=1>" | false
-  closed_up   | "<img src=c.gif height=0 width=1/>"            | false
-  with_units  | "<img src=../c.gif width=' 0px' height=1PX>"   | false
-  hidden      | "<img src=img/harbor.jpg hidden>"              | true
-  boxed       | "<dialog><img src=x.jpg></dialog>"             | true
 }
 
 test "below the first screen, all loads late after the first real picture but the first shown" (
@@ -298,189 +237,6 @@ test "a damaged page is still updated once and for all" (
 
   once = updated_bytes(page)
   expect updated_bytes(once) == once
-}
-
-// What follows draws a tag with one typo. It knows which bytes she meant as text, whatever a
-// browser makes of them.
-
-table Word | text: Str {
-  plain    | "Dawn"
-  width    | "width"
-  height   | "Height"
-  sizes    | "sizes"
-  measure  | "width=40 cm"
-  owner    | "Ann's"
-  inches   | `12"`
-}
-
-type Words = List<Word> where 1 <= it.size <= 4
-
-table Stale | key: Str  | value: Str {
-  width     | "width"   | "400"
-  height    | "height"  | "300"
-  srcset    | "srcset"  | "x.jpg?v=2"
-  sizes     | "sizes"   | "50vw"
-  loading   | "loading" | "lazy"
-}
-
-type Field = stale(Stale) | alt(Words) | class(Words)
-type Fields = List<Field> where 1 <= it.size <= 4
-
-// What goes around a value. `unclosed` also leaves out the tag's >, if its field is the last.
-table Typo   | before: Str | after: Str {
-  double     | `"`         | `"`
-  single     | "'"         | "'"
-  curly      | "“"         | "”"
-  unquoted   | ""          | ""
-  no_opening | ""          | `"`
-  no_closing | `"`         | ""
-  mismatched | `"`         | "'"
-  no_value   | ""          | ""
-  unclosed   | `"`         | `"`
-}
-
-fn phrase(words: Words) -> Text { words.map(word => word.text).join(" ") }
-
-// Only the field with the typo has a stray quote, so that there's one mistake to a tag.
-fn field_text(field: Field, typo: Typo?) -> Text {
-  (key, value) = match field {
-    :stale(stale) => (stale.key, copy stale.value)
-    :alt(words) => ("alt", phrase(words))
-    :class(words) => ("class", phrase(words))
-  }
-
-  match typo {
-    none => "{key}=\"{value.replace("\"", "&quot;")}\""
-    some(:no_value) => "{key}="
-    some(slip) => "{key}={slip.before}{value}{slip.after}"
-  }
-}
-
-// `hers` is her own attributes, and `rest` is what follows the tag.
-data Mistyped { page: Text, hers: List<Text>, rest: Text }
-
-fn mistyped(src: Str, fields: Fields, faulty: Size, typo: Typo, caption: Words) -> Mistyped {
-  var page = "<img src=\"{src}\"", hers = List<Text>()
-  for at, field in fields {
-    text = field_text(field, if at == faulty { typo } else { none })
-    page.add(" {text}")
-    if field is not :stale(_) { hers.push(text) }
-  }
-
-  rest = "<figcaption>{phrase(caption)}</figcaption><video src=\"v.mp4\" width=\"640\"></video>"
-  page.add(if typo == :unclosed and faulty == fields.size - 1 { "\n{rest}" } else { ">{rest}" })
-  Mistyped { page, hers, rest }
-}
-
-fn expect_text_kept(fields: Fields, faulty: Size, typo: Typo, caption: Words) {
-  Mistyped { page, hers, rest } = mistyped("img/harbor.jpg", fields, faulty, typo, caption)
-  changed = updated(page)
-  for text in hers { expect changed.count(text) >= page.count(text) }
-  expect changed.ends_with(rest)
-  expect values(changed, "width") == values(page, "width").map(_ => copy "1600")
-  expect updated(changed) == changed
-
-  // What a run wrote is replaced by the next, so old values never pile up.
-  expect updated(changed.replace("1600", "1700").replace("eager", "lazy")) == changed
-}
-
-test "wherever a tag has a typo, her words and all that follows keep their bytes" (
-  fields: Fields,
-  caption: Words,
-) {
-  for faulty in 0..fields.size {
-    for typo in Typo.all { expect_text_kept(fields, faulty, typo, caption) }
-  }
-}
-
-fn expect_copy_mended(fields: Fields, faulty: Size, typo: Typo, caption: Words) {
-  drawn = mistyped("new.jpg", fields, faulty, typo, caption)
-  page = drawn.page.replace("x.jpg?v=2", "img/harbor-800.jpg 800w")
-  changed = updated(page)
-  for text in drawn.hers { expect changed.count(text) >= page.count(text) }
-  expect changed.ends_with(drawn.rest)
-  expect updated(changed) == changed
-  if values(changed, "srcset").any(list => list.starts_with("img/harbor-800.jpg ")) {
-    expect warnings(page).any(warning => warning.contains("by hand"))
-  }
-}
-
-test "wherever a copied tag has a typo, her words stay, and she's told if the old picture does" (
-  drawn: Fields,
-  caption: Words,
-) {
-  var fields = copy drawn
-  fields[each(0, fields.size - 1)] = :stale(:srcset)
-  for faulty in 0..fields.size {
-    for typo in Typo.all { expect_copy_mended(fields, faulty, typo, caption) }
-  }
-}
-
-// What follows draws a page with PHP. It knows which bytes are code, whatever a browser would make
-// of them.
-
-table Opener | text: Str {
-  long       | "<?php "
-  capitals   | "<?PHP\n"
-  short      | "<?="
-}
-
-// § stands for an image tag.
-table Statement | text: Str {
-  variable      | "$a"
-  arrow         | "$a->b"
-  comparison    | "$n > 0"
-  choice        | `$a ? "lazy" : "eager"`
-  double_key    | `$a["w"]`
-  single_key    | "$a['w']"
-  spaced        | `$a . " width " . $b`
-  opener        | "'<?php'"
-  picture       | `"§"`
-}
-
-data Code { opener: Opener, statements: List<Statement> }
-
-fn Code.text(self, picture: Str) -> Text {
-  statements = @statements.map(statement => statement.text.replace("§", picture))
-  "{@opener.text}{statements.join(" . ")} ?>"
-}
-
-table Around | before: Str | after: Str {
-  nothing    | ""          | ""
-  comment    | "<!-- "     | " -->"
-  script     | "<script>"  | "</script>"
-}
-
-test "a page is updated as if the image tags in its code were in comments" (
-  blocks: List<(Code, Around, Sight)>,
-) {
-  picture = "<img src='img/harbor.jpg'>"
-  comment = "<!img src='img/harbor.jpg'>"  // This kind can go inside another comment.
-  var page = "<div class=grid>"
-  for (code, around, sight) in blocks {
-    page.add("{around.before}{code.text("§")}{around.after}{sight.text}")
-  }
-
-  // The last block needs no end.
-  page.add(each("", `<?php if ($n > 0) echo "§";`))
-  expect updated(page.replace("§", picture))
-    == updated(page.replace("§", comment)).replace(comment, picture)
-  expect warnings(page.replace("§", picture)) == warnings(page.replace("§", comment))
-}
-
-test "wherever a tag has code, the code keeps its bytes" (code: Code) {
-  text = code.text("a.jpg")
-  for src in ["img/harbor.jpg", "new.jpg"] {
-    for start in ["", "alt=", "width=", "loading=", "sizes=", "srcset=img/harbor.jpg?"] {
-      for quote in ["", `"`, "'"] {
-        page = "<img src={src} {start.replace("=", "={quote}")}{text}{quote}>"
-        changed = updated(page)
-        expect changed.contains(text)
-        expect values(changed, "loading") == ["eager"]
-        expect updated(changed) == changed
-      }
-    }
-  }
 }
 
 // What follows draws a tag with no typo, whose old lists are made of pieces that may look like one.
@@ -691,6 +447,7 @@ type Naming = plain | width | descriptor | long_edge | both_sides
 type Weight = Int where 1 <= it <= 12
 
 data Export { edge: Edge, weight: Weight, naming: Naming }
+
 type Exports = List<Export> where it.size <= 6
 
 // A labeled series is named as if it were the harbor, whatever it shows.
@@ -804,8 +561,6 @@ fn expect_model_losses(files: [TrueFile], site: Site) {
     expect losses(said).join("|") == lost.map(file => copy file.path).join(", ")
   }
 }
-
-type Room = Int where 150 <= it <= 1300
 
 test "any portfolio's page is the one that a model gives" (
   portfolio: Portfolio,
