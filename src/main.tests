@@ -153,63 +153,6 @@ test "a doubtful tag is reported with its line, and the page is still updated" w
   })
 }
 
-test "a hand-written ladder isn't cut without a warning" with scenarios {
-  with_site(() => {
-    write_file(
-      "files.csv",
-      "path,width,height,bytes\nlarge/c.jpg,2400,1600,900000\nsmall/c.jpg,800,533,120000\n",
-    )
-
-    write_file(
-      "index.html",
-      `<main><img src=large/c.jpg srcset="small/c.jpg 800w, large/c.jpg 2400w">`,
-    )
-    expect run_command("{lists} index.html") == CommandResult {
-      stdout: "index.html: updated 1 of 1 image tag\n",
-      stderr: "index.html:1: srcset loses small/c.jpg, which this ladder can't draw on; "
-        + "to join versions, list them under one name or label, with the largest in src\n",
-    }
-
-    expect (read_file("index.html") else "").contains(`srcset="large/c.jpg 2400w"`)
-  })
-}
-
-test "a copied tag's warning says what's removed, and what's left to her" with scenarios {
-  by_hand = "by hand, since the tag may have a typo"
-  (written, kept, outcome) = each(
-    (` srcset="dawn.jpg" sizes="9px"`, "", ", so srcset and sizes are removed"),
-    (` srcset="dawn.jpg" srcset="dawn-800.jpg"`, "", ", so srcset is removed"),
-    (
-      ` srcset="dawn.jpg"`,
-      ` sizes="9px alt="Dawn"`,
-      ", so srcset is removed; remove sizes {by_hand}",
-    ),
-    (
-      ` sizes="9px"`,
-      ` srcset="dawn.jpg 9w alt="Dawn"`,
-      ", so sizes is removed; remove srcset {by_hand}",
-    ),
-    ("", ` alt='Ann's' srcset="dawn.jpg" sizes="9px"`, "; remove srcset and sizes {by_hand}"),
-  )
-
-  (src, exit_code, problem) = each(
-    ("new.jpg", u8(1), "new.jpg isn't in the file list"),
-    ("//x.example/dawn.jpg", u8(0), "the picture isn't a file of this site"),
-  )
-
-  with_site(() => {
-    write_file("index.html", "<img loading=lazy src={src}{written}{kept}>")
-    expect run_command("{lists} index.html") == CommandResult {
-      exit_code,
-      stdout: "index.html: updated 1 of 1 image tag\n",
-      stderr: "index.html:1: {problem}, so only its loading is set\n"
-        + "index.html:1: srcset offers dawn.jpg in place of the picture in src{outcome}\n",
-    }
-
-    expect read_file("index.html") == "<img loading=\"eager\" src={src}{kept}>"
-  })
-}
-
 test "a word or an empty value isn't reported as a display size" with scenarios {
   with_site(() => {
     write_file("index.html", "<main><img src=dawn.jpg height='' alt=Full width view>")
@@ -272,33 +215,6 @@ test "two runs at once act as if one ran after the other" with scenarios {
 
 // The owner's own pages.
 
-test "her copied tag loses the harbor's ladder, and a tag with no src keeps it" with scenarios {
-  start = `<main><img srcset="img/harbor-800.jpg 800w" sizes="50vw" loading="eager">`
-    + "\n<img src=\"img/new.jpg\" alt=\"New\" {harbor_dimensions}"
-  with_site(() => {
-    page = "{start} {harbor_srcset} sizes=\"{filling(1200)}\" {eager}>"
-    run = settle(page, arguments: "--screen-height 20", exit_code: 1)
-    expect run.page == "{start} {eager}>"
-    expect run.ladder_warnings() == (1, 0)
-  })
-}
-
-test "her tag for another site only loses a ladder that has a listed file" with scenarios {
-  copied = `<img src="https://example.org/new.jpg"`
-  mixed = `sizes="50vw" srcset="https://example.org/new.jpg 2400w,/img/harbor-800.jpg?v=2 800w"`
-  remote =
-    `<img src="https://example.org/b.jpg" srcset="https://example.org/b-800.jpg 800w" sizes="50vw"`
-  placeholder =
-    `<img src="data:image/gif;base64,R0lGOD" srcset="img/harbor-800.jpg 800w" sizes="50vw"`
-  with_site(() => {
-    page = "<main>{copied} {mixed} alt='a > b'>\n{remote}>\n{placeholder}>"
-    run = settle(page, arguments: "--screen-height 20")
-    expect run.page
-      == "<main>{copied} alt='a > b' {eager}>\n{remote} {eager}>\n{placeholder} {eager}>"
-    expect run.ladder_warnings() == (1, 0)
-  })
-}
-
 test "her first photograph loads at once, after a lightbox, a counter and a spacer" with scenarios {
   counter = `<img src="https://example.org/count.gif" width="1" height="1"`
   spacer = `width="1" height="1" srcset="blank.gif 1w" sizes="(max-width: 1px) 100vw, 1px"`
@@ -317,17 +233,6 @@ test "her first photograph loads at once, after a lightbox, a counter and a spac
     run = settle(page, arguments: "--screen-height 20", exit_code: 1)
     expect run.page == tags.map(pair => copy pair.1).join("\n")
     expect run.ladder_warnings() == (0, 0)
-  })
-}
-
-test "her srcset over two lines, or ending in =, is replaced with no warning" with scenarios {
-  value =
-    each("img/harbor-1500.jpg 1500w,\n  img/harbor.jpg 2400w", "data:image/gif;base64,R0lGOD==")
-  start = `<main><img src="img/harbor.jpg"`
-  added = "{harbor_dimensions} sizes=\"{filling(1200)}\" {eager}"
-  with_site(() => {
-    expect settle("{start} srcset=\"{value}\" alt=\"Dawn\">")
-      == Settled { page: "{start} {harbor_srcset} alt=\"Dawn\" {added}>" }
   })
 }
 
@@ -475,32 +380,6 @@ test "a page's first picture loads at once even in a lightbox" with scenarios {
 }
 
 // Her pages with scripts, code, hidden parts and end tags that are left out.
-
-test "her placeholder and her rollover are left for their scripts to change" with scenarios {
-  placeholder = `<img src="blank.gif" data-src="big.jpg" width="1200" height="1000"`
-  rollover = `<img src="a.jpg" width="1200" height="500"`
-  ladder = ` srcset="a-600.jpg 600w, a.jpg 1200w" sizes="100vw"`
-  script = ` onmouseover="this.src='b.jpg'" data-src`
-  page = "<main><img src=logo.png>\n{placeholder}>\n{rollover}{ladder}{script}>\n{image_tags("b")}"
-  with_site(() => {
-    run = settle(page)
-    expect run.page.lines()[1..3]
-      == ["{placeholder} {eager}>", "{rollover}{script} loading=\"lazy\">"]
-    expect run.loadings() == "eager eager lazy lazy"
-    expect run.warnings
-      == "index.html:2: the tag has data-src, so only its loading is set\n"
-        + "index.html:3: the tag has data-src, so only its loading is set\n"
-        + "index.html:3: srcset offers a-600.jpg in place of the picture that a script sets, "
-        + "so srcset and sizes are removed\n"
-  })
-}
-
-test "a file that isn't listed is still a mistake in a tag with data-src" with scenarios {
-  with_site(() => {
-    outcome = run_on("<main><img src=new.gif data-src=b.jpg>")
-    expect outcome.exit_code == 1 and outcome.stderr.contains("new.gif isn't in the file list")
-  })
-}
 
 const menu = `box.innerHTML = "<img src='a.jpg'>";`
 

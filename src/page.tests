@@ -1,5 +1,6 @@
 import html
 import ./helpers { Room, Sight, file_list, test_site, updated, updated_bytes, values, warnings }
+import ./old_srcset { losses }
 import ./report
 
 test "a tag gets its dimensions, its ladder and its container's width" {
@@ -84,12 +85,6 @@ test "a declared size moves the next picture down by its height, and only if it'
   )
 
   expect values(updated("<img src=x.jpg {size}><br><img>"), "loading") == ["eager", next]
-}
-
-test "a copied tag whose new src isn't listed loses its srcset and sizes" {
-  finished = updated(`<main><img src="img/harbor.jpg" alt="New">`)
-  expect updated(finished.replace(`src="img/harbor.jpg"`, `src="img/new.jpg"`))
-    == `<main><img src="img/new.jpg" alt="New" width="1600" height="1067" loading="eager">`
 }
 
 test "a page in Latin-1 keeps its bytes" {
@@ -237,173 +232,6 @@ test "a damaged page is still updated once and for all" (
 
   once = updated_bytes(page)
   expect updated_bytes(once) == once
-}
-
-// What follows draws a tag with no typo, whose old lists are made of pieces that may look like one.
-
-table Candidate | text: Str {
-  plain         | "img/harbor-800.jpg 800w"
-  empty_query   | "x.jpg?v="
-  padded        | "data:image/gif;base64,R0lGOD=="
-  drawing       | "data:image/svg+xml,<svg><g/></svg>"
-  bracketed     | "x(1).jpg 2x"
-}
-
-table Condition | text: Str {
-  plain         | "50vw"
-  range         | "(400px < width <= 900px) 50vw"
-  above         | "(width > 900px) 900px"
-  nested        | "(calc(40em + 1px) >= width) 100vw"
-}
-
-table Spacing | text: Str {
-  space       | " "
-  tab         | "\t"
-  line        | "\n  "
-  windows     | "\r\n"
-}
-
-table Neighbor | text: Str {
-  arrow        | `alt="a > b"`
-  equation     | `title='x ='`
-  inches       | `data-size='12"'`
-  flag         | "ismap"
-  custom_flag  | "nopin"
-}
-
-type Neighbors = List<Neighbor> where it.size <= 3
-
-test "a tag with no typo comes out the same, whatever its old values were" (
-  candidates: List<Candidate>,
-  conditions: List<Condition>,
-  spacing: Spacing,
-  before: Neighbors,
-  after: Neighbors,
-) {
-  quote = each(`"`, "'")
-  comma = ",{spacing.text}"
-  start = "<img src=\"img/harbor.jpg\"{before.map(each => spacing.text + each.text).join("")}"
-  end = "{after.map(each => spacing.text + each.text).join("")}>"
-  old_srcset = "srcset={quote}{candidates.map(each => each.text).join(comma)}{quote}"
-  old_sizes = "sizes={quote}{conditions.map(each => each.text).join(comma)}{quote}"
-  changed = updated("{start} {old_srcset} {old_sizes}{end}")
-  expect changed == updated("{start} srcset='x' sizes='x'{end}")
-  expect (changed.count("srcset="), changed.count("sizes=")) == (1, 1)
-}
-
-// What follows draws a tag with an old `srcset`. It knows which file each address leads to.
-
-// `lost` is what a warning calls it, if the harbor's ladder can't draw on it.
-table Link  | text: Str                       | is_listed: Bool | lost: Str? {
-  largest   | "img/harbor.jpg"                | true            | none
-  near      | "img/harbor-1500.jpg"           | true            | none
-  smaller   | "/img/harbor-800.jpg?v=2,3"     | true            | none
-  square    | "./img/harbor-600.jpg"          | true            | "img/harbor-600.jpg"
-  portrait  | "img/a,%20b.png"                | true            | "img/a, b.png"
-  unlisted  | "img/old.jpg"                   | false           | "img/old.jpg"
-  respelled | "/img/old.jpg?v=2"              | false           | "img/old.jpg"
-  outside   | "../img/harbor.jpg"             | false           | "../img/harbor.jpg"
-  remote    | "//x.example/1,img/harbor.jpg"  | false           | "//x.example/1,img/harbor.jpg"
-  embedded  | "data:image/gif,img/harbor.jpg" | false           | none
-}
-
-// What may follow an address in a `srcset`.
-table Descriptor | text: Str {
-  width          | " 800w, "
-  tight          | " 2x,"
-  absent         | ", "
-  wrapped        | "\n800w ,\n"
-}
-
-fn srcset_of(links: [(Link, Descriptor)]) -> Text {
-  links.map(((link, descriptor)) => link.text + descriptor.text).join("")
-}
-
-table Src     | text: Str                             | names_picture: Bool {
-  unlisted    | ` src="img/new.jpg"`                  | true
-  outside     | ` src="../new.jpg"`                   | true
-  remote      | ` src="https://example.org/new.jpg"`  | true
-  namesake    | ` src="data.jpg"`                     | true
-  missing     | ""                                    | false
-  blank       | ` src=" "`                            | false
-  placeholder | ` src="data:image/gif;base64,R0lGOD"` | false
-  capitals    | ` src=" DATA:,"`                      | false
-}
-
-test "a tag with no listed src loses its ladder just if that would show a listed picture instead" (
-  src: Src,
-  links: List<(Link, Descriptor)>,
-  spacing: Spacing,
-  neighbors: Neighbors,
-) {
-  hers = neighbors.map(each => " {each.text}").join("")
-  srcset = "{spacing.text}srcset=\"{srcset_of(links)}\""
-  page = "<img{spacing.text}sizes='50vw'{src.text}{srcset}{hers} width=\"9\" loading=\"eager\">"
-  is_copied = src.names_picture and links.any(((link, _)) => link.is_listed)
-  expect updated(page)
-    == if is_copied { "<img{src.text}{hers} width=\"9\" loading=\"eager\">" } else { page }
-  expect warnings(page).count(warning => warning.contains("srcset"))
-    == if is_copied { 1 } else { 0 }
-}
-
-table Marker | text: Str {
-  address    | ` data-src="img/harbor.jpg"`
-  empty      | ` data-src=""`
-  bare       | " data-src"
-  capitals   | " DATA-SRC='x.jpg'"
-}
-
-table Declared | text: Str {
-  absent       | ""
-  tall         | ` width="900" height="900"`
-  pixel        | ` width="1" height="1"`
-}
-
-data Swapped { marker: Marker, declared: Declared, links: List<(Link, Descriptor)> }
-
-test "a page's listed pictures with data-src come out as they would on another site" (
-  tags: List<Swapped>,
-) {
-  src = "src=\"{each("spacer.gif", "img/harbor.jpg")}\""
-  remote = `src="//x.example/new.jpg"`
-  page = each("<main>", "<main><p>{"word ".repeat(1000)}</p>")
-    + tags
-      .map(swapped => {
-        "<img {src}{swapped.marker.text}{swapped.declared.text} "
-          + "srcset=\"{srcset_of(swapped.links)}\" sizes='50vw'><img src=logo.png>"
-      })
-      .join("")
-
-  expect updated(page) == updated(page.replace(" {src}", " {remote}")).replace(remote, src)
-  expect warnings(page).count(warning => warning.contains("data-src")) == tags.size
-  expect not report.has_mistake(updates(page, "index.html", test_site()))
-}
-
-test "no other sign of a script keeps a tag from its ladder" {
-  sign = each("data-srcset=x.jpg", "data-lazy-src=x.jpg", "onmouseover=swap()", "class=data-src")
-  expect values(updated("<img src=logo.png {sign}>"), "srcset") == ["logo.png 200w"]
-}
-
-// Returns the list of files in each warning about a ladder.
-fn losses(warnings: [Text]) -> List<Text> {
-  warnings.filter_map(
-    warning => copy (try warning.cut_text("srcset loses ").1).cut_text(", which").0
-  )
-}
-
-test "one warning names each address that the new ladder can't draw on, once" (
-  links: List<(Link, Descriptor)>,
-) {
-  container = each("<main>", "<div class=grid>")
-  page = "{container}<img src=img/harbor.jpg srcset=\"{srcset_of(links)}\">"
-  var lost = List<Text>()
-  for (link, _) in links {
-    if link.lost is some(name) { lost.push_unique(name) }
-  }
-
-  expect losses(warnings(page)).join("|") == lost.join(", ")
-  expect warnings(page).size == min(lost.size, 1)
-  expect warnings(updated(page)).is_empty()
 }
 
 // What follows draws a whole portfolio. It knows what each file really shows, and works out the
