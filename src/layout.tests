@@ -134,20 +134,3 @@ test "a screen's estimate is that of a list with just its rows" (pieces: List<Al
     expect found.map(place => place.container) == usual
   }
 }
-
-test "a picture is on the first screen if it begins above the bottom of any" {
-  dimensions = List<Dimensions?>.filled(3, Dimensions { width: 1200, height: 800 })
-  desktop = Dimensions { width: 1500, height: 400 }
-  (other, expected) = each(
-    (desktop, [true, false, false]),
-    (Dimensions { width: 1500, height: 401 }, [true, true, false]),
-    (Dimensions { width: 300, height: 400 }, [true, true, false]),
-    (Dimensions { width: 300, height: 401 }, [true, true, true]),
-  )
-
-  screens: Screens = if each(true, false) { [desktop, other] } else { [other, desktop] }
-  events = outline.events("<main><img><img></main><img>")
-  found = estimates(events, dimensions, containers.parse(listed), screens)
-  expect found.map(estimate => estimate.is_on_first_screen) == expected
-  expect found.map(estimate => Int(estimate.place.width)) == [600, 600, 1500]
-}

@@ -1,3 +1,6 @@
+import server/scenarios
+import ./command { filling, image_tags, settle, with_site }
+
 fn sketch(page: Str) -> Text {
   events(page)
     .map(event => match event {
@@ -24,6 +27,31 @@ test "end tags that may be left out are supplied" {
   expect sketch("<ul><li><ul><li><li></ul><li></ul>") == "ul(li(ul(li()li()))li())"
   expect sketch("<dl><dt><dd><dt></dl>") == "dl(dt()dd()dt())"
   expect sketch("<table><tr><td><td><tr><th></table>") == "table(tr(td()td())tr(th()))"
+}
+
+test "her picture has its own container after an end tag that's left out" with scenarios {
+  (start, width) = each(
+    ("<div class=prints><p>Harbor<dialog class=lightbox><figure>", 1200),
+    ("<main><table><tbody class=prints><tr><td>x<tbody><tr><td>", 1200),
+    ("<main><table><thead><tr><th>Prints<tbody class=prints><tr><td>", 300),
+    ("<main><table><caption class=prints>Harbor<tr><td>", 1200),
+    ("<main><table><colgroup class=prints><col><tr><td>", 1200),
+    ("<main><p class=prints>x<search>", 1200),
+  )
+
+  with_site(() => {
+    run = settle(start + image_tags("a"))
+    expect run.values("sizes") == [filling(width)]
+    expect run.page.contains("a.jpg 1200w") == (width == 1200)
+  })
+}
+
+test "a drawing's label doesn't end the paragraph that the drawing is in" with scenarios {
+  drawing = "<svg><foreignObject><div>Map</div></foreignObject></svg>"
+  with_site(() => {
+    run = settle("<main><p class=prints>{drawing}{image_tags("a")}</p>")
+    expect run.values("sizes") == [filling(300)]
+  })
 }
 
 test "a stray end tag closes nothing, and nor does a slash outside SVG" {
@@ -144,6 +172,7 @@ fn expect_outline(take tree: Tree, left_out: u8) {
 
 // `leaves` is how many elements end before the next one begins.
 data Move { leaves: Leaves?, choice: u8 }
+
 type Leaves = Int where 0 <= it <= 3
 
 test "a tree is read the same, whichever of its optional end tags are left out" (

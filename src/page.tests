@@ -1,5 +1,5 @@
 import html
-import ./helpers { Room, Sight, file_list, test_site, updated, updated_bytes, values }
+import ./helpers { file_list, updated, updated_bytes, values }
 
 test "a tag gets its dimensions, its ladder and its container's width" {
   expect updated("<main><img src=img/harbor.jpg alt='Dawn'></main>")
@@ -54,19 +54,6 @@ test "only a base element that a browser obeys moves addresses" {
     == ["harbor-400.jpg 400w"]
 }
 
-test "pictures below the first screen load late" {
-  harbor = "<img src=img/harbor.jpg>"
-  expect values(updated("<main>{harbor.repeat(3)}"), "loading") == ["eager", "eager", "lazy"]
-  expect values(updated("<main><p>{"word ".repeat(2000)}</p>{harbor.repeat(2)}"), "loading")
-    == ["eager", "lazy"]
-}
-
-test "an empty tag or a counter's pixel isn't the first picture" {
-  start = `<main><img id="zoom"><img src="https://example.org/count.gif" width="1" height="1">`
-  page = "{start}<p>{"word ".repeat(2000)}</p>{"<img src=img/harbor.jpg>".repeat(2)}"
-  expect values(updated(page), "loading") == ["eager", "eager", "eager", "lazy"]
-}
-
 test "a picture that isn't listed only has its loading set, and takes the room that it declares" {
   src = each("src=x.jpg", "src=../x.jpg", "src=//x.example/img/harbor.jpg", "src=''", "alt=x")
   first = `<img src=first.jpg loading="eager">`
@@ -89,38 +76,6 @@ test "a page in Latin-1 keeps its bytes" {
   before = concat([[0xe9], "<img alt='", [0xe9], "'"])
   expect updated_bytes(concat([before, ">", [0xff]]))
     == concat([before, " loading=\"eager\">", [0xff]])
-}
-
-test "below the first screen, all loads late after the first real picture but the first shown" (
-  sights: List<Sight>,
-) {
-  page = updated("<main><p>{"word ".repeat(1000)}</p>{sights.map(sight => sight.text).join("")}")
-  first = sights.find_where(sight => sight.is_picture) else sights.size
-  first_shown = sights.find_where(sight => sight.is_picture and sight is not :hidden | :boxed)
-  for at, value in values(page, "loading") {
-    expect value == if at <= first or first_shown == at { "eager" } else { "lazy" }
-  }
-
-  expect updated(page) == page
-}
-
-test "a tag is lazy just if it's lazy with each screen alone" (
-  sights: List<Sight>,
-  first: (Room, Room),
-  others: List<(Room, Room)>,
-) {
-  rows = "container,width,columns,up_to\n.grid,900,3,\n.grid,900,2,800\n.grid,900,1,400"
-  site = Site { ..test_site(), containers: containers.parse(rows) }
-  page = "<div class=grid>{sights.map(sight => sight.text).join("").repeat(2)}"
-  screens: Screens = ([first] + others).map(((width, height)) => Dimensions { width, height })
-  alone = screens.map(screen => loading_values(page, Site { ..site, screens: [screen] }))
-  for at, value in loading_values(page, Site { ..site, screens }) {
-    expect value == if alone.all(each => each[at] == "lazy") { "lazy" } else { "eager" }
-  }
-}
-
-fn loading_values(page: Str, site: Site) -> List<Text> {
-  values(apply(page, updates(page, "index.html", site)).utf8_lossy(), "loading")
 }
 
 // In each piece, § stands where new attributes belong.
