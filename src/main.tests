@@ -1,13 +1,11 @@
-// These tests run the real main on a simulated machine.
+// Tests what the command does with its files and options. The tests of what it writes on a page are
+// with their subjects, such as shows.tests and php.tests.
 import file_details
 import server/scenarios {
   CommandResult, check_all_or_nothing, check_concurrent, main_host, read_file, run_command,
   write_file,
 }
-import ./command {
-  Settled, eager, filling, harbor_dimensions, harbor_srcset, home, image_tags, lists, refused,
-  run_on, settle, with_site,
-}
+import ./command { home, image_tags, lists, refused, run_on, with_site }
 
 const updated_home = """
   <main>
@@ -15,6 +13,8 @@ const updated_home = """
   </main>
 
   """
+
+// Saving and previewing.
 
 test "a page is updated in place, and a second run changes nothing" with scenarios {
   with_site(() => {
@@ -37,6 +37,16 @@ test "a dry run prints each tag that would change, and writes nothing" with scen
     expect read_file("index.html") == page
   })
 }
+
+test "whatever fails, a page is the old one or the new one" with scenarios {
+  with_site(() => check_all_or_nothing("{lists} index.html"))
+}
+
+test "two runs at once act as if one ran after the other" with scenarios {
+  with_site(() => check_concurrent("{lists} index.html", "{lists} index.html"))
+}
+
+// The site's folder, and links.
 
 test "--site says where the file list's paths start" with scenarios {
   with_site(() => {
@@ -90,48 +100,7 @@ test "a link to a page outside the site's folder is refused" with scenarios {
   })
 }
 
-table Warning | tag: Str                               | exit_code: u8 | message: Str {
-  unlisted    | "<main><img src=b%20c.jpg>"            | 1             | "b c.jpg isn't in the file list, so only its loading is set"
-  no_src      | "<main><img alt=Dawn>"                 | 1             | "the tag has no src, so only its loading is set"
-  blank_src   | "<main><img src=' '>"                  | 1             | "the tag has no src, so only its loading is set"
-  remote      | "<main><img src=//x.example/dawn.jpg>" | 0             | "the picture isn't a file of this site, so only its loading is set"
-  resized     | "<main><img src=dawn.jpg width=50%>"   | 0             | "width 50% becomes 1600; if that was a display size, set it in CSS"
-  lowered     | "<main><img src=dawn.jpg height=40>"   | 0             | "height 40 becomes 1000; if that was a display size, set it in CSS"
-  loose       | "<img src=dawn.jpg>"                   | 0             | "dawn.jpg is in no listed container, so it's taken to fill the screen"
-  small       | "<p><img src=dawn-800.jpg>"            | 0             | "dawn-800.jpg is narrower than its container; name dawn.jpg in src to offer more"
-}
-
-test "a doubtful tag is reported with its line, and the page is still updated" with scenarios {
-  warning = each(Warning.all)
-  with_site(() => {
-    write_file("containers.csv", "container,width\nmain,800\np,801\n")
-    write_file("index.html", home + warning.tag)
-    expect run_command("{lists} index.html") == CommandResult {
-      exit_code: warning.exit_code,
-      stdout: "index.html: updated 2 of 2 image tags\n",
-      stderr: "index.html:4: {warning.message}\n",
-    }
-  })
-}
-
-test "a word or an empty value isn't reported as a display size" with scenarios {
-  with_site(() => {
-    write_file("index.html", "<main><img src=dawn.jpg height='' alt=Full width view>")
-    expect run_command("{lists} index.html")
-      == CommandResult { stdout: "index.html: updated 1 of 1 image tag\n" }
-  })
-}
-
-test "a mistake in a list stops the run before any page is changed" with scenarios {
-  with_site(() => {
-    write_file("containers.csv", "container,width\nmain,0\n")
-    expect run_command("{lists} index.html")
-      == refused("containers.csv:2: width: must be from 1 to 1,000,000")
-    expect run_command("--files x.csv --containers containers.csv index.html")
-      == refused("x.csv: no such file or folder")
-    expect read_file("index.html") == home
-  })
-}
+// Pages that are refused.
 
 test "a page that can't be used doesn't stop the others" with scenarios {
   with_site(() => {
@@ -154,40 +123,6 @@ test "a page in UTF-16 is refused" with scenarios {
     write_file("index.html", page)
     expect run_command("{lists} index.html")
       == refused("index.html: it isn't HTML in UTF-8 or a similar encoding")
-  })
-}
-
-test "a wrong command line is refused" with scenarios {
-  arguments =
-    each(lists, "index.html", "{lists} --screen-height 0 index.html", "{lists} --site x index.html")
-  with_site(() => {
-    expect run_command(arguments).exit_code == 2
-    expect read_file("index.html") == home
-  })
-}
-
-test "whatever fails, a page is the old one or the new one" with scenarios {
-  with_site(() => check_all_or_nothing("{lists} index.html"))
-}
-
-test "two runs at once act as if one ran after the other" with scenarios {
-  with_site(() => check_concurrent("{lists} index.html", "{lists} index.html"))
-}
-
-test "--also-screen takes two whole numbers from 1 to 1,000,000, and nothing else" with scenarios {
-  with_site(() => {
-    for wrong in [
-      "390x0", "0x844", "1000001x844", "390x1000001", "390", "390x", "x844", "390x844x2", "390X844",
-      "+390x844", "390x-844", "390.5x844", "3_90x844", "390x844px", "390x99999999999999999999", "",
-    ] {
-      outcome = run_command("{lists} --also-screen 390x844 --also-screen={wrong} index.html")
-      expect outcome.exit_code == 2 and outcome.stderr.contains("--also-screen")
-      expect read_file("index.html") == home
-    }
-
-    screens = "--also-screen 1x1000000 --also-screen 1000000x1 --also-screen 1440x900"
-    expect run_command("{lists} {screens} index.html").exit_code == 0
-    expect read_file("index.html") == updated_home
   })
 }
 
@@ -231,5 +166,44 @@ test "a file is refused just if its name, or a link's target, ends as a script's
     }
 
     expect read_file(real) == if is_script { home } else { updated_home }
+  })
+}
+
+// Lists and options that are refused.
+
+test "a mistake in a list stops the run before any page is changed" with scenarios {
+  with_site(() => {
+    write_file("containers.csv", "container,width\nmain,0\n")
+    expect run_command("{lists} index.html")
+      == refused("containers.csv:2: width: must be from 1 to 1,000,000")
+    expect run_command("--files x.csv --containers containers.csv index.html")
+      == refused("x.csv: no such file or folder")
+    expect read_file("index.html") == home
+  })
+}
+
+test "a wrong command line is refused" with scenarios {
+  arguments =
+    each(lists, "index.html", "{lists} --screen-height 0 index.html", "{lists} --site x index.html")
+  with_site(() => {
+    expect run_command(arguments).exit_code == 2
+    expect read_file("index.html") == home
+  })
+}
+
+test "--also-screen takes two whole numbers from 1 to 1,000,000, and nothing else" with scenarios {
+  with_site(() => {
+    for wrong in [
+      "390x0", "0x844", "1000001x844", "390x1000001", "390", "390x", "x844", "390x844x2", "390X844",
+      "+390x844", "390x-844", "390.5x844", "3_90x844", "390x844px", "390x99999999999999999999", "",
+    ] {
+      outcome = run_command("{lists} --also-screen 390x844 --also-screen={wrong} index.html")
+      expect outcome.exit_code == 2 and outcome.stderr.contains("--also-screen")
+      expect read_file("index.html") == home
+    }
+
+    screens = "--also-screen 1x1000000 --also-screen 1000000x1 --also-screen 1440x900"
+    expect run_command("{lists} {screens} index.html").exit_code == 0
+    expect read_file("index.html") == updated_home
   })
 }
