@@ -1,4 +1,6 @@
 import html
+import server/scenarios { run_command, write_file }
+import ./command { lists, with_site }
 
 fn path_at(base: Base, written: Str) -> Text {
   match base.locate(written) {
@@ -48,6 +50,36 @@ test "a version's address is written the way src is" {
   expect rewritten("trips/oslo.html", "a.jpg", "trips") == "../trips"
   expect rewritten("index.html", "a.jpg?v=2&x=1 2,", "b.jpg") == "b.jpg?v=2&amp;x=1%202%2C"
   expect rewritten("index.html", "a.jpg", `é, "b".jpg`) == "%C3%A9%2C%20%22b%22.jpg"
+}
+
+test "her versions' addresses follow src, from a folder, from the top or from a base"
+    with scenarios {
+  files = """
+    Path;Width;Height;Bytes;Camera
+    img/old pier.jpg;1600;1000;400000;M6
+    img/old pier-800.jpg;800;500;100000;M6
+
+    """
+  page = """
+    <main><img src="../img/old%20pier.jpg?v=2">
+    <img src="/img/old%20pier.jpg"></main>
+
+    """
+  preview = """
+    www/trips/p.html:1: <img src="../img/old%20pier.jpg?v=2" width="1600" height="1000" srcset="../img/old%20pier-800.jpg?v=2 800w, ../img/old%20pier.jpg?v=2 1600w" sizes="(max-width: 1200px) 100vw, 1200px" loading="eager">
+    www/trips/p.html:2: <img src="/img/old%20pier.jpg" width="1600" height="1000" srcset="/img/old%20pier-800.jpg 800w, /img/old%20pier.jpg 1600w" sizes="(max-width: 1200px) 100vw, 1200px" loading="eager">
+    www/trips/p.html: would update 2 of 2 image tags
+    www/trips/q.html:1: <img src="old%20pier.jpg" width="1600" height="1000" srcset="old%20pier-800.jpg 800w, old%20pier.jpg 1600w" sizes="(max-width: 1200px) 100vw, 1200px" loading="eager">
+    www/trips/q.html: would update 1 of 1 image tag
+
+    """
+  with_site(() => {
+    write_file("files.csv", files)
+    write_file("www/trips/p.html", page)
+    write_file("www/trips/q.html", `<base href="/img/"><main><img src="old%20pier.jpg"></main>`)
+    outcome = run_command("{lists} --site www -n www/trips/p.html www/trips/q.html")
+    expect outcome.exit_code == 0 and outcome.stdout == preview
+  })
 }
 
 table Name | text: Str {

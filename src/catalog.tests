@@ -1,3 +1,6 @@
+import server/scenarios { write_file }
+import ./command { run_on, with_site }
+
 const header = "path,width,height,bytes\n"
 
 fn is_one_picture(first: Str, second: Str) -> Bool {
@@ -102,6 +105,40 @@ test "a label joins files or parts them, whatever their names" {
     """)
   groups = catalog.by_picture.map((_, versions) => versions.map(each => each.path).join(" "))
   expect groups == ["large/1.jpg small/1.jpg", "a.jpg", "a-800.jpg"]
+}
+
+test "her ladders leave out other crops, formats, labels and camera numbers" with scenarios {
+  files = """
+    path,width,height,bytes,picture
+    a.jpg,2400,1600,900000,
+    a-1200.jpg,1200,800,240000,
+    a-800.jpg,800,800,150000,
+    a-600.webp,600,400,40000,
+    a-500.jpg,500,333,50000,tight
+    large/b.jpg,2000,1000,500000,b
+    small/b.jpg,1000,500,130000,b
+    IMG_2400.jpg,2400,1600,900000,
+    IMG_1200.jpg,1200,800,240000,
+
+    """
+  page = """
+    <main><img src="a.jpg">
+    <img src="large/b.jpg">
+    <img src="IMG_2400.jpg"></main>
+
+    """
+  preview = """
+    index.html:1: <img src="a.jpg" width="2400" height="1600" srcset="a-1200.jpg 1200w, a.jpg 2400w" sizes="(max-width: 1200px) 100vw, 1200px" loading="eager">
+    index.html:2: <img src="large/b.jpg" width="2000" height="1000" srcset="small/b.jpg 1000w, large/b.jpg 2000w" sizes="(max-width: 1200px) 100vw, 1200px" loading="eager">
+    index.html:3: <img src="IMG_2400.jpg" width="2400" height="1600" srcset="IMG_2400.jpg 2400w" sizes="(max-width: 1200px) 100vw, 1200px" loading="lazy">
+    index.html: would update 3 of 3 image tags
+
+    """
+  with_site(() => {
+    write_file("files.csv", files)
+    outcome = run_on(page, arguments: "-n")
+    expect outcome.exit_code == 0 and outcome.stdout == preview
+  })
 }
 
 test "an empty row is skipped, and a blank label joins nothing" {

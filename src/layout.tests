@@ -1,3 +1,5 @@
+import server/scenarios
+import ./command { image_tags, run_on, with_site }
 import ./helpers { is_contained, listed, placed, tops, widths }
 
 test "pictures are shrunk to their container, and never stretched" {
@@ -40,6 +42,22 @@ test "listed links and table cells share a line, as pictures do" {
 test "a body that's a grid is one even if its tag is left out" {
   places = placed("<html><meta><img><img><img>", "container,width,columns\nbody,600,2")
   expect places.map(place => (place.top, Int(place.width))) == [(0, 300), (0, 300), (200, 300)]
+}
+
+test "a row for html doesn't take the place of her body's grid" with scenarios {
+  page = "<html><head><title>Coast</title></head>{each("<body>", "")}{image_tags("a a a")}"
+  preview = """
+    index.html:1: <img src="a.jpg" width="1200" height="500" srcset="a-600.jpg 600w, a.jpg 1200w" sizes="(max-width: 600px) 100vw, 600px" loading="eager">
+    index.html:2: <img src="a.jpg" width="1200" height="500" srcset="a-600.jpg 600w, a.jpg 1200w" sizes="(max-width: 600px) 100vw, 600px" loading="eager">
+    index.html:3: <img src="a.jpg" width="1200" height="500" srcset="a-600.jpg 600w, a.jpg 1200w" sizes="(max-width: 600px) 100vw, 600px" loading="lazy">
+    index.html: would update 3 of 3 image tags
+
+    """
+  with_site(() => {
+    outcome =
+      run_on(page, "container,width,columns\nhtml,300,\nbody,1200,2", "--screen-height 250 -n")
+    expect outcome.exit_code == 0 and outcome.stdout == preview
+  })
 }
 
 test "a grid's children fill its rows" {

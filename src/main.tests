@@ -117,6 +117,23 @@ test "a page that can't be used doesn't stop the others" with scenarios {
   })
 }
 
+test "a page outside the site keeps its bytes, and one inside is still updated" with scenarios {
+  page = `<main><img src="b.jpg"></main>`
+  with_site(() => {
+    write_file("outside.html", page)
+    write_file("www/p.html", page)
+    expect run_command("{lists} --site www outside.html www/gone.html www/p.html")
+      == CommandResult {
+        exit_code: 2,
+        stdout: "www/p.html: updated 1 of 1 image tag\n",
+        stderr: "imgtags: outside.html: it isn't inside the site's folder, which --site names\n"
+          + "imgtags: www/gone.html: no such file or folder\n",
+      }
+
+    expect read_file("outside.html") == page
+  })
+}
+
 test "a page in UTF-16 is refused" with scenarios {
   with_site(() => {
     page = concat([[0xff, 0xfe], home.bytes.flat_map(byte => [byte, 0])])
@@ -179,6 +196,25 @@ test "a mistake in a list stops the run before any page is changed" with scenari
     expect run_command("--files x.csv --containers containers.csv index.html")
       == refused("x.csv: no such file or folder")
     expect read_file("index.html") == home
+  })
+}
+
+test "a file that's listed twice, in two spellings, stops the run" with scenarios {
+  files = """
+    path,width,height,bytes
+    a.jpg,1200,500,200000
+    a-600.jpg,600,250,60000
+    b.jpg,1200,500,200000
+    big.jpg,1200,1000,400000
+    t.jpg,300,200,9000
+    ./b.jpg,600,250,60000
+
+    """
+  page = `<main><img src="b.jpg"></main>`
+  with_site(() => {
+    write_file("files.csv", files)
+    expect run_on(page) == refused("files.csv:7: b.jpg is listed twice")
+    expect read_file("index.html") == page
   })
 }
 

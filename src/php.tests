@@ -1,5 +1,5 @@
-import server/scenarios { CommandResult, read_file }
-import ./command { eager, filling, run_on, settle, with_site }
+import server/scenarios { CommandResult, read_file, run_command, write_file }
+import ./command { eager, filling, lists, run_on, settle, with_site }
 import ./helpers { Sight, updated, values, warnings }
 
 test "her PHP keeps its bytes, and the rest of its page is updated" with scenarios {
@@ -24,6 +24,27 @@ test "PHP inside an image tag keeps its bytes" with scenarios {
   attribute = each("alt=<?= $photo->title ?>", `loading="<?= $i ? "lazy" : "eager" ?>"`)
   with_site(() => {
     expect settle("<main><img src=a.jpg {attribute}>").page.ends_with(" src=a.jpg {attribute}>")
+  })
+}
+
+test "a tag's PHP is kept, unless it's in an old value of a tag with no typo" with scenarios {
+  page = """
+    <main><img src="a.jpg" alt="<?= $p->title ?>">
+    <img src="a.jpg" sizes="(max-width: <?= $w ?>px) 100vw">
+    <img src="a.jpg" <?php echo $more; ?>></main>
+
+    """
+  preview = """
+    p.php:1: <img src="a.jpg" alt="<?= $p->title ?>" width="1200" height="500" srcset="a-600.jpg 600w, a.jpg 1200w" sizes="(max-width: 1200px) 100vw, 1200px" loading="eager">
+    p.php:2: <img src="a.jpg" sizes="(max-width: 1200px) 100vw, 1200px" width="1200" height="500" srcset="a-600.jpg 600w, a.jpg 1200w" loading="eager">
+    p.php:3: <img loading="lazy" sizes="(max-width: 1200px) 100vw, 1200px" srcset="a-600.jpg 600w, a.jpg 1200w" height="500" width="1200" src="a.jpg" <?php echo $more; ?>
+    p.php: would update 3 of 3 image tags
+
+    """
+  with_site(() => {
+    write_file("p.php", page)
+    outcome = run_command("{lists} -n p.php")
+    expect outcome.exit_code == 0 and outcome.stdout == preview
   })
 }
 

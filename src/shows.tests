@@ -1,7 +1,7 @@
 // A container's `shows` leaves its later children out of view.
 import server/scenarios { read_file, run_command, write_file }
 import ./catalog { Pixels }
-import ./command { filling, home, image_tags, lists, refused, settle, with_site }
+import ./command { filling, home, image_tags, lists, refused, run_on, settle, with_site }
 import ./containers
 import ./helpers { placed }
 import ./layout { Dimensions }
@@ -156,6 +156,31 @@ test "her heading is a child, and the text after the last one in view takes no r
   })
 }
 
+test "her summary is the first child of its closed details, though it's written second"
+    with scenarios {
+  page = """
+    <main><img src="t.jpg">
+    <details><p>More</p><summary><img src="a.jpg"></summary>
+    <img src="big.jpg"></details>
+    <img src="b.jpg">
+    <img src="b.jpg"></main>
+
+    """
+  preview = """
+    index.html:1: <img src="t.jpg" width="300" height="200" srcset="t.jpg 300w" sizes="(max-width: 300px) 100vw, 300px" loading="eager">
+    index.html:2: <img src="a.jpg" width="1200" height="500" srcset="a-600.jpg 600w, a.jpg 1200w" sizes="(max-width: 1200px) 100vw, 1200px" loading="eager">
+    index.html:3: <img src="big.jpg" width="1200" height="1000" srcset="big.jpg 1200w" sizes="(max-width: 1200px) 100vw, 1200px" loading="lazy">
+    index.html:4: <img src="b.jpg" width="1200" height="500" srcset="b.jpg 1200w" sizes="(max-width: 1200px) 100vw, 1200px" loading="eager">
+    index.html:5: <img src="b.jpg" width="1200" height="500" srcset="b.jpg 1200w" sizes="(max-width: 1200px) 100vw, 1200px" loading="lazy">
+    index.html: would update 5 of 5 image tags
+
+    """
+  with_site(() => {
+    outcome = run_on(page, "{shows_list}details,1200,1", "-n")
+    expect outcome.exit_code == 0 and outcome.stdout == preview
+  })
+}
+
 test "her strip's pictures are only lazy if they're out of view on every screen" with scenarios {
   list = "container,width,columns,up_to,shows\nmain,1200,,,\n.strip,1200,3,,3\n.strip,1200,1,600,1"
   strip = "<main><div class=strip>{image_tags("a b c d")}</div>{image_tags("e")}"
@@ -246,7 +271,6 @@ fn rows(counts: Counts, up_to: Str = "") -> Text {
 }
 
 const header = "container,width,columns,up_to,shows\n"
-
 const blank: Counts = [none; 5]
 
 // `position` is which of its parent's children it is, from 0.

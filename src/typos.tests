@@ -1,6 +1,28 @@
-// A tag with a typo keeps her words. These tests draw a tag with one typo, and know which bytes she
-// meant as text, whatever a browser makes of them.
+// A tag with a typo keeps her words.
+import server/scenarios
+import ./command { run_on, with_site }
 import ./helpers { updated, values, warnings }
+
+test "her alternative text stays whole, with a stray quote or with no quotes" with scenarios {
+  page = """
+    <main><img src="a.jpg" alt='Ann's width chart'>
+    <img src="a.jpg" alt=Full width view></main>
+
+    """
+  preview = """
+    index.html:1: <img loading="eager" sizes="(max-width: 1200px) 100vw, 1200px" srcset="a-600.jpg 600w, a.jpg 1200w" height="500" width="1200" src="a.jpg" alt='Ann's width chart'>
+    index.html:2: <img width="1200" src="a.jpg" alt=Full width view height="500" srcset="a-600.jpg 600w, a.jpg 1200w" sizes="(max-width: 1200px) 100vw, 1200px" loading="eager">
+    index.html: would update 2 of 2 image tags
+
+    """
+  with_site(() => {
+    outcome = run_on(page, arguments: "-n")
+    expect outcome.exit_code == 0 and outcome.stdout == preview
+  })
+}
+
+// What follows draws a tag with one typo. It knows which bytes she meant as text, whatever a
+// browser makes of them.
 
 table Word | text: Str {
   plain    | "Dawn"
