@@ -14,14 +14,14 @@ test "what's hidden takes no room" {
   )
 
   page = "<title>Oslo</title><style>a</style>{before}<p>words<img>{after}<img>"
-  expect placed(page).map(place => (place.top, place.is_shown)) == [(0, false), (0, true)]
+  expect placed(page).map(place => (place.top, place.is_hidden)) == [(0, true), (0, false)]
   expect tops("<details open><img></details><img>") == [0, 800]
 }
 
 test "what a browser shows only in place of a video, or in a box that scrolls, takes no room" {
   name = each("video", "audio", "canvas", "textarea", "noembed", "noframes", "datalist")
   expect tops("<{name}>{"word ".repeat(999)}</{name}><p><img>") == [0]
-  expect placed("<video><img></video><img>").map(place => place.is_shown) == [false, true]
+  expect placed("<video><img></video><img>").map(place => place.is_hidden) == [true, false]
 }
 
 test "text that isn't laid out in lines doesn't push a picture down" {
@@ -156,8 +156,8 @@ fn expect_hidden_as_cut(steps: [Markup]) {
   }
 
   rows = "container,width,columns,shows\n.grid,900,3,\n.small,150,,\n.single,600,,1"
-  expect placed(whole, rows).map(place => place.is_shown) == shown
-  expect placed(whole, rows).filter(place => place.is_shown) == placed(cut, rows)
+  expect placed(whole, rows).map(place => not place.is_hidden) == shown
+  expect placed(whole, rows).filter(place => not place.is_hidden) == placed(cut, rows)
 }
 
 test "a page is laid out as if what's hidden had been cut" (steps: List<Markup>) {

@@ -17,18 +17,16 @@ pub data Dimensions { width: Pixels, height: Pixels }
 
 // Where a picture begins on one screen. `container` is the nearest listed one, and `width` is the
 // most room that it gives the picture on any screen, or this screen's width if there's none.
-// `is_shown` is false if the page hides it, and `is_in_view` if a container's `shows` leaves it
-// out.
 pub data Place {
   top: Int,
   width: Pixels,
   container: Frozen<Container>?,
-  is_shown: Bool,
-  is_in_view: Bool,
+  is_hidden: Bool,        // by the page's own markup
+  is_beyond_shows: Bool,  // left out by a container's `shows`, or "out of view" in README.md
 }
 
 fn Place.is_on_first_screen(self, screen: Dimensions) -> Bool {
-  @is_in_view and @top < screen.height
+  not @is_beyond_shows and @top < screen.height
 }
 
 pub type Screens = List<Dimensions> where it.size > 0
@@ -54,7 +52,7 @@ pub fn estimates(
   claim every at, estimate in result {
     estimate.is_on_first_screen == any screen in screens {
       place = places(events, dimensions, containers, screen.width)[at]
-      place.is_in_view and place.top < screen.height
+      not place.is_beyond_shows and place.top < screen.height
     }
   }
 
@@ -217,7 +215,7 @@ fn Layout.open(edit self, element: html.Tag, listed: Frozen<Container>?) {
   if is_summary { @around[@around.size - 1].fold = :after_summary }
   @view.open(element.name, shows_on(@screen_width, listed), counts_as_first: is_summary)
 
-  is_hidden = (@is_hidden() and not is_summary) or takes_no_room(element)
+  is_hidden = (@is_hidden() and not is_summary) or hides_contents(element)
   role = if is_hidden { Role.hidden } else { @role_of(element, listed) }
   is_folded = not is_hidden and element.name == "details" and element.get("open") is none
   @around.push(OpenElement { role, fold: if is_folded { :before_summary } else { :unfolded } })
@@ -277,7 +275,7 @@ fn Layout.leave_area(edit self) -> Int {
 }
 
 fn Layout.add_text(edit self, characters: Size) {
-  claim if not (old @view).is_in_view() { identical(@area, old @area) }
+  claim if (old @view).is_beyond_shows() { identical(@area, old @area) }
 
   @view.add_text()
   if @takes_room() and not @is_grid() { @area.add_text(characters) }
@@ -286,7 +284,7 @@ fn Layout.add_text(edit self, characters: Size) {
 // Places the picture whose element has just been opened. It's shrunk to fit, but never stretched,
 // and it takes no room if its dimensions aren't known.
 fn Layout.add_picture(edit self, dimensions: Dimensions?, listed: Frozen<Container>?) -> Place {
-  claim if not result.is_in_view { identical(self, old self) }
+  claim if result.is_beyond_shows { identical(self, old self) }
 
   var top = @area.line_top
   if @takes_room() and dimensions is some(natural) {
@@ -296,10 +294,10 @@ fn Layout.add_picture(edit self, dimensions: Dimensions?, listed: Frozen<Contain
 
   container = listed.map(own => Frozen.of(own.as_one_column())) else @area.container
   width = container.map(nearest => nearest.widest_column()) else @screen_width
-  Place { top, width, container, is_shown: not @is_hidden(), is_in_view: @view.is_in_view() }
+  Place { top, width, container, is_hidden: @is_hidden(), is_beyond_shows: @view.is_beyond_shows() }
 }
 
-fn Layout.takes_room(self) -> Bool { not @is_hidden() and @view.is_in_view() }
+fn Layout.takes_room(self) -> Bool { not @is_hidden() and not @view.is_beyond_shows() }
 
 // Whether the innermost element hides what's in it.
 fn Layout.is_hidden(self) -> Bool {
@@ -332,7 +330,7 @@ fn Layout.role_of(self, element: html.Tag, listed: Frozen<Container>?) -> Role {
 
 // What's inside a drawing, a menu or a player isn't laid out in lines, so those are passed over
 // too.
-fn takes_no_room(element: html.Tag) -> Bool {
+fn hides_contents(element: html.Tag) -> Bool {
   match element.name {
     "base" | "link" | "meta" | "title" | "script" | "style" | "template" | "datalist" => true
     "noscript" | "noembed" | "noframes" => true

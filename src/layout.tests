@@ -24,7 +24,7 @@ test "a container shrinks to a narrower screen, but its pictures keep its listed
   )
 
   last = placed(page, "{listed}\nbody,700,", 120).last() else panic("the page has a picture")
-  expect last.top == top and last.width == width and is_contained(last) and last.is_shown
+  expect last.top == top and last.width == width and is_contained(last) and not last.is_hidden
 }
 
 test "pictures share a line until it's full or a block ends it" {

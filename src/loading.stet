@@ -7,7 +7,7 @@ pub type Loading = eager | lazy
 // An image tag. One that's empty, or is a single pixel, isn't a real picture.
 pub data Candidate { estimate: Estimate, is_real: Bool }
 
-fn Candidate.is_seen(self) -> Bool { @is_real and @estimate.place.is_shown }
+fn Candidate.is_unhidden_picture(self) -> Bool { @is_real and not @estimate.place.is_hidden }
 
 // Returns a choice for each of a page's image tags. Whatever the estimate, the first real picture
 // loads at once, with every tag before it. So does the first that isn't hidden, since a visitor
@@ -15,15 +15,16 @@ fn Candidate.is_seen(self) -> Bool { @is_real and @estimate.place.is_shown }
 pub fn choose(tags: [Candidate]) -> List<Loading> {
   claim result.size == tags.size
   claim every at, tag in tags {
-    is_first_seen = tag.is_seen() and not tags[..at].any(earlier => earlier.is_seen())
-    is_exempt = is_first_seen or not tags[..at].any(earlier => earlier.is_real)
+    is_first_unhidden =
+      tag.is_unhidden_picture() and not tags[..at].any(earlier => earlier.is_unhidden_picture())
+    is_exempt = is_first_unhidden or not tags[..at].any(earlier => earlier.is_real)
     (result[at] == :lazy) == (not tag.estimate.is_on_first_screen and not is_exempt)
   }
 
   // Nobody waits for the first picture, or for one on the first screen.
   claim if tags.size > 0 { result[0] == :eager }
   claim if tags.find_where(tag => tag.is_real) is some(first) { result[first] == :eager }
-  claim if tags.find_where(tag => tag.is_real and tag.estimate.place.is_shown) is some(first) {
+  claim if tags.find_where(tag => tag.is_real and not tag.estimate.place.is_hidden) is some(first) {
     result[first] == :eager
   }
 
@@ -34,19 +35,20 @@ pub fn choose(tags: [Candidate]) -> List<Loading> {
   // Off the first screen, the only real pictures that load at once are those two.
   claim every at, tag in tags {
     if tag.is_real and not tag.estimate.is_on_first_screen and result[at] == :eager {
-      tags.find_where(each => each.is_real) == at or tags.find_where(each => each.is_seen()) == at
+      tags.find_where(each => each.is_real) == at
+        or tags.find_where(each => each.is_unhidden_picture()) == at
     }
   }
 
-  var choices = List<Loading>(), has_real_one = false, has_seen_one = false
+  var choices = List<Loading>(), has_real_one = false, has_unhidden_one = false
   for done, tag in tags {
     invariant has_real_one == tags[..done].any(earlier => earlier.is_real)
-    invariant has_seen_one == tags[..done].any(earlier => earlier.is_seen())
+    invariant has_unhidden_one == tags[..done].any(earlier => earlier.is_unhidden_picture())
 
-    is_exempt = not has_real_one or (tag.is_seen() and not has_seen_one)
+    is_exempt = not has_real_one or (tag.is_unhidden_picture() and not has_unhidden_one)
     choices.push(if is_exempt or tag.estimate.is_on_first_screen { :eager } else { :lazy })
     if tag.is_real { has_real_one = true }
-    if tag.is_seen() { has_seen_one = true }
+    if tag.is_unhidden_picture() { has_unhidden_one = true }
   }
 
   choices

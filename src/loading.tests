@@ -3,12 +3,12 @@ import ./command { eager, filling, harbor_dimensions, harbor_srcset, image_tags,
 import ./helpers { Sight, updated, values }
 
 // `top` is on a screen that's 900 pixels high.
-fn shown(top: Int, is_shown: Bool = true) -> Candidate {
-  place = layout.Place { top, width: 600, container: none, is_shown, is_in_view: true }
+fn shown(top: Int, is_hidden: Bool = false) -> Candidate {
+  place = layout.Place { top, width: 600, container: none, is_hidden, is_beyond_shows: false }
   Candidate { estimate: Estimate { place, is_on_first_screen: top < 900 }, is_real: true }
 }
 
-fn hidden(top: Int) -> Candidate { shown(top, is_shown: false) }
+fn hidden(top: Int) -> Candidate { shown(top, is_hidden: true) }
 
 test "a picture is late if it begins below the first screen" {
   expect choose([shown(0), shown(899), shown(900), hidden(901)]) == [:eager, :eager, :lazy, :lazy]

@@ -104,13 +104,13 @@ pub fn updates(page: [u8], path: Str, site: Site) -> List<Update> {
     result[first].value(:loading) == "eager".bytes
   }
 
-  claim if result.find_where(update => update.is_seen()) is some(first) {
+  claim if result.find_where(update => update.is_unhidden_picture()) is some(first) {
     result[first].value(:loading) == "eager".bytes
   }
 
   claim every screen in site.screens {
     every at, place in layout.places(found, measured, site.containers, screen.width) {
-      if place.is_in_view and place.top < screen.height {
+      if not place.is_beyond_shows and place.top < screen.height {
         result[at].value(:loading) == "eager".bytes
       }
     }
@@ -119,7 +119,7 @@ pub fn updates(page: [u8], path: Str, site: Site) -> List<Update> {
   // But for the first pictures, one that's out of view on every screen is never fetched early.
   claim every at, update in result {
     is_out_of_view = every screen in site.screens {
-      not layout.places(found, measured, site.containers, screen.width)[at].is_in_view
+      layout.places(found, measured, site.containers, screen.width)[at].is_beyond_shows
     }
 
     if is_out_of_view and not is_exempt(result[..at], update) {
@@ -145,19 +145,19 @@ pub fn updates(page: [u8], path: Str, site: Site) -> List<Update> {
   prove written.map(update => update.image.dimensions()) == dimensions
 
   prove every at in 0..written.size {
-    candidates[..at].any(earlier => earlier.is_real and earlier.estimate.place.is_shown)
-      == written[..at].any(earlier => earlier.place.is_shown and earlier.image.is_real())
+    candidates[..at].any(earlier => earlier.is_real and not earlier.estimate.place.is_hidden)
+      == written[..at].any(earlier => not earlier.place.is_hidden and earlier.image.is_real())
   }
 
   written
 }
 
-spec fn Update.is_seen(self) -> Bool { @place.is_shown and @image.is_real() }
+spec fn Update.is_unhidden_picture(self) -> Bool { @image.is_real() and not @place.is_hidden }
 
 // Whether a tag that follows `earlier` loads at once whatever the estimate.
 spec fn is_exempt(earlier: [Update], update: Update) -> Bool {
   not earlier.any(each => each.image.is_real())
-    or (update.is_seen() and not earlier.any(each => each.is_seen()))
+    or (update.is_unhidden_picture() and not earlier.any(each => each.is_unhidden_picture()))
 }
 
 // Whether a tag that gets no ladder may have this attribute changed.

@@ -23,7 +23,7 @@ const showing = """
 // Gives each picture's top, or a dash if it's out of view.
 fn seen(page: Str, rows: Str = showing, screen_width: Pixels = 1500) -> Text {
   placed(page, rows, screen_width)
-    .map(place => if place.is_in_view { "{place.top}" } else { "-" })
+    .map(place => if place.is_beyond_shows { "-" } else { "{place.top}" })
     .join(" ")
 }
 
@@ -74,8 +74,8 @@ test "a container that shows nothing is still a child, but takes no room" {
   expect seen("<div class=strip>{box}<img><img><img></div><img>") == "- 0 0 - 200"
   expect seen("<main><img class=side>{box}<img class=side>") == "0 - 0"
   expect seen("<div class=pair>{box}<img><img><img>", "{showing}\n.pair,600,2,,") == "- 0 0 200"
-  expect placed("<div class=strip>{box}", showing).map(place => (Int(place.width), place.is_shown))
-    == [(600, name != "details")]
+  expect placed("<div class=strip>{box}", showing).map(place => (Int(place.width), place.is_hidden))
+    == [(600, name == "details")]
 }
 
 test "a container only gives up its room on a screen where it shows nothing" {
@@ -335,8 +335,8 @@ fn expect_laid_out_as_cut(steps: [Step], wide: Counts, narrow: Counts) {
   for (screen_width, counts) in [(Pixels(501), wide), (Pixels(500), narrow)] {
     drawn = draw(steps, counts)
     found = placed(drawn.whole, header + rows(wide) + rows(narrow, "500"), screen_width)
-    expect found.map(place => place.is_in_view) == drawn.in_view
-    expect found.filter(place => place.is_in_view).map(place => place.top)
+    expect found.map(place => not place.is_beyond_shows) == drawn.in_view
+    expect found.filter(place => not place.is_beyond_shows).map(place => place.top)
       == placed(drawn.cut, header + rows(blank), screen_width).map(place => place.top)
   }
 }

@@ -19,7 +19,7 @@ pub type View { body: Parent, has_body_begun: Bool = false, parents: List<Parent
 
 pub fn View.new(body_shows: Shows?) -> View { View { body: Parent { children_left: body_shows } } }
 
-pub fn View.is_in_view(self) -> Bool { not @body.is_full() and not @is_parent_full() }
+pub fn View.is_beyond_shows(self) -> Bool { @body.is_full() or @is_parent_full() }
 
 fn View.is_parent_full(self) -> Bool { @parents.last() is some(parent) and parent.is_full() }
 
