@@ -3,7 +3,6 @@
 // one early. But what only a style sheet puts side by side is stacked, unless it's listed as a
 // grid.
 import html
-import html/appearance
 import ./catalog { Pixels }
 import ./containers { Columns, Container, Containers, Shows }
 import ./outline { Event }
@@ -110,12 +109,11 @@ pub fn places(
 }
 
 // The screen, a listed container, or a cell of a grid. Its contents fill lines from the top down.
-// `container` is the nearest listed one, and `width` and `columns` are as they are on this screen.
+// `listed` is its entry in the container list, and `width` and `columns` are those on this screen.
 type Area {
-  container: Frozen<Container>? = none,
+  listed: Frozen<Container>? = none,
   width: Pixels,
   columns: Columns = 1,
-  is_plain_grid: Bool = false,
   line_top: Int,
   line_height: Int = 0,
   line_width: Int = 0,
@@ -167,31 +165,50 @@ fn Area.add_text(edit self, characters: Size) {
   @line_width = width - wraps * @width
 }
 
-// What has to be done when an element closes. A hidden element has an area too, which takes no
-// room, but gives its pictures the width that they'll have when they're shown. So does a container
-// that shows 0, which is `collapsed`, and whose pictures are out of view but not hidden.
-type Role = hidden | collapsed | area | area_in_line | block | in_line
+// What an element does to the lines around it, when it opens and again when it closes. An area
+// that's `set_aside` takes no room, but still gives its pictures their container.
+type Role = area | area_in_line | set_aside | block | in_line
 
-// A closed `details` hides all that it holds, but for its first `summary` child.
-type Fold = unfolded | before_summary | after_summary
+// `is_top` marks the page itself, and an `html` or a `head` that's in no other kind of element.
+type OpenElement { role: Role, view: View, is_top: Bool }
 
-type OpenElement { role: Role, fold: Fold }
+// A page may leave out `<body>`, but the row for it still applies. So the estimate starts inside a
+// body of its own, whose children are the elements at the page's top. They count from the first
+// text or element that can't be in a head.
+type ImpliedBody { view: View, has_begun: Bool = false }
 
-// What's out of view is opened and closed like the rest, so that its pictures have the same
+// These really go around the body or before it, though here they open inside the implied one. So
+// they're neither its children nor its cells.
+fn is_outside_body(name: Str) -> Bool { name is "html" | "head" }
+
+fn ImpliedBody.open_child(edit self, name: Str) {
+  if not outline.can_be_in_head(name) { @has_begun = true }
+
+  // A `body` tag counts its own children, and may match a more specific row.
+  if name == "body" { @view = View.new(none) }
+}
+
+fn ImpliedBody.close_child(edit self) {
+  if @has_begun { @view.close_child() }
+}
+
+// What's beyond `shows` is opened and closed like the rest, so that its pictures have the same
 // containers. But its text and pictures aren't added, and an empty element has no height.
 type Layout {
   screen_width: Pixels,
-  view: View,
+  body: ImpliedBody,
+  element: OpenElement,
+  outer_elements: List<OpenElement> = [],
   area: Area,
   outer_areas: List<Area> = [],
-  around: List<OpenElement> = [],
 }
 
-// `body` is the container list's entry for it, which applies even if the page leaves out that tag.
+// `body` is the container list's entry for it.
 fn Layout.new(screen_width: Pixels, body: Frozen<Container>?) -> Layout {
   var layout = Layout {
     screen_width,
-    view: View.new(shows_on(screen_width, body)),
+    body: ImpliedBody { view: View.new(shows_on(screen_width, body)) },
+    element: OpenElement { role: :in_line, view: View.new(none), is_top: true },
     area: Area { width: screen_width, line_top: 0 },
   }
 
@@ -210,15 +227,20 @@ fn shows_on(screen_width: Pixels, listed: Frozen<Container>?) -> Shows? {
 }
 
 // `listed` is the element's entry in the container list.
-fn Layout.open(edit self, element: html.Tag, listed: Frozen<Container>?) {
-  is_summary = element.name == "summary" and @around.last()?.fold == :before_summary
-  if is_summary { @around[@around.size - 1].fold = :after_summary }
-  @view.open(element.name, shows_on(@screen_width, listed), counts_as_first: is_summary)
+fn Layout.open(edit self, tag: html.Tag, listed: Frozen<Container>?) {
+  is_top = @element.is_top and is_outside_body(tag.name)
+  if @element.is_top and not is_top { @body.open_child(tag.name) }
 
-  is_hidden = (@is_hidden() and not is_summary) or hides_contents(element)
-  role = if is_hidden { Role.hidden } else { @role_of(element, listed) }
-  is_folded = not is_hidden and element.name == "details" and element.get("open") is none
-  @around.push(OpenElement { role, fold: if is_folded { :before_summary } else { :unfolded } })
+  // An image has no children, so its own row mustn't put it out of view.
+  shows = if tag.name == "img" { none } else { shows_on(@screen_width, listed) }
+  inside = @element.view.open_child(tag, shows)
+  role = if inside.hides_everything() {
+    if listed is none { Role.in_line } else { :set_aside }
+  } else {
+    @role_of(tag.name, listed, shows)
+  }
+
+  @outer_elements.push(replace(edit @element, OpenElement { role, view: inside, is_top }))
   match role {
     :area => {
       top = @area.start_cell()
@@ -228,15 +250,17 @@ fn Layout.open(edit self, element: html.Tag, listed: Frozen<Container>?) {
       top = @area.add_inline(@room_for(listed), 0)
       @enter_area(listed, top)
     }
-    :hidden | :collapsed => @enter_area(listed, @area.line_top)
+    :set_aside => @enter_area(listed, @area.line_top)
     :block => @area.end_line()
     :in_line => {}
   }
 }
 
 fn Layout.close(edit self) {
-  @view.close()
-  closed = @around.pop() else panic("only an open element is closed")
+  parent = @outer_elements.pop() else panic("only an open element is closed")
+  closed = replace(edit @element, parent)
+  @element.view.close_child()
+  if @element.is_top and not closed.is_top { @body.close_child() }
   match closed.role {
     :area => {
       bottom = @leave_area()
@@ -246,24 +270,41 @@ fn Layout.close(edit self) {
       bottom = @leave_area()
       @area.extend_line(bottom)
     }
-    :hidden | :collapsed => _ = @leave_area()
+    :set_aside => _ = @leave_area()
     :block => @area.end_line()
     :in_line => {}
   }
 }
 
+// Returns the role of an element that isn't hidden.
+fn Layout.role_of(self, name: Str, listed: Frozen<Container>?, shows: Shows?) -> Role {
+  if is_outside_body(name) and (listed is none or @would_displace_grid()) { return :in_line }
+  if shows == 0 { return :set_aside }
+  if is_outside_body(name) { return :area_in_line }
+
+  if @is_grid() {
+    return if name == "br" { :in_line } else { :area }
+  }
+
+  if name == "br" { return :block }
+
+  has_area = listed is not none and name != "img"
+  if outline.is_block(name) {
+    if has_area { :area } else { :block }
+  } else {
+    if has_area { :area_in_line } else { :in_line }
+  }
+}
+
+// If the body is a grid, an area for `html` would come between it and its cells, so the row for
+// `html` is ignored. That goes by the plain row, as a picture has one container for all screens.
+fn Layout.would_displace_grid(self) -> Bool {
+  @area.listed is some(container) and container.plain.columns > 1
+}
+
 fn Layout.enter_area(edit self, listed: Frozen<Container>?, top: Int) {
-  var inner = Area {
-    container: listed else @area.container,
-    width: @room_for(listed),
-    line_top: top,
-  }
-
-  if listed is some(container) {
-    inner.columns = container.row_on(@screen_width).columns
-    inner.is_plain_grid = container.plain.columns > 1
-  }
-
+  columns = listed.map(container => container.row_on(@screen_width).columns) else 1
+  inner = Area { listed, width: @room_for(listed), columns, line_top: top }
   @outer_areas.push(replace(edit @area, inner))
 }
 
@@ -275,9 +316,9 @@ fn Layout.leave_area(edit self) -> Int {
 }
 
 fn Layout.add_text(edit self, characters: Size) {
-  claim if (old @view).is_beyond_shows() { identical(@area, old @area) }
+  claim if (old self).is_beyond_shows() { identical(@area, old @area) }
 
-  @view.add_text()
+  if @element.is_top { @body.has_begun = true }
   if @takes_room() and not @is_grid() { @area.add_text(characters) }
 }
 
@@ -292,55 +333,23 @@ fn Layout.add_picture(edit self, dimensions: Dimensions?, listed: Frozen<Contain
     top = @area.add_inline(shown_width, natural.height * shown_width / natural.width)
   }
 
-  container = listed.map(own => Frozen.of(own.as_one_column())) else @area.container
+  container = listed.map(own => Frozen.of(own.as_one_column())) else @nearest_container()
   width = container.map(nearest => nearest.widest_column()) else @screen_width
-  Place { top, width, container, is_hidden: @is_hidden(), is_beyond_shows: @view.is_beyond_shows() }
+  Place { top, width, container, is_hidden: @is_hidden(), is_beyond_shows: @is_beyond_shows() }
 }
 
-fn Layout.takes_room(self) -> Bool { not @is_hidden() and not @view.is_beyond_shows() }
-
-// Whether the innermost element hides what's in it.
-fn Layout.is_hidden(self) -> Bool {
-  @around.last() is some(inner) and (inner.role == :hidden or inner.fold != :unfolded)
+// A cell needn't be listed, but its grid is the next area out.
+fn Layout.nearest_container(self) -> Frozen<Container>? {
+  @area.listed else @outer_areas.last()?.listed
 }
 
 fn Layout.is_grid(self) -> Bool { @area.columns > 1 }
 
-// Returns the role of an element that isn't hidden.
-fn Layout.role_of(self, element: html.Tag, listed: Frozen<Container>?) -> Role {
-  // These are never cells. Whether their own rows apply mustn't depend on the screen.
-  is_outer = element.name is "html" | "head"
-  if is_outer and (listed is none or @area.is_plain_grid) { return :in_line }
-  if element.name != "img" and shows_on(@screen_width, listed) == 0 { return :collapsed }
-  if is_outer { return :area_in_line }
+// These three are about whatever comes next in the innermost element.
+fn Layout.takes_room(self) -> Bool { not @is_hidden() and not @is_beyond_shows() }
 
-  if @is_grid() {
-    return if element.name == "br" { :in_line } else { :area }
-  }
+fn Layout.is_hidden(self) -> Bool { @element.view.is_hidden() }
 
-  if element.name == "br" { return :block }
-
-  has_area = listed is not none and element.name != "img"
-  if outline.is_block(element.name) {
-    if has_area { :area } else { :block }
-  } else {
-    if has_area { :area_in_line } else { :in_line }
-  }
-}
-
-// What's inside a drawing, a menu or a player isn't laid out in lines, so those are passed over
-// too.
-fn hides_contents(element: html.Tag) -> Bool {
-  match element.name {
-    "base" | "link" | "meta" | "title" | "script" | "style" | "template" | "datalist" => true
-    "noscript" | "noembed" | "noframes" => true
-    "iframe" | "svg" | "canvas" | "video" | "audio" | "select" | "textarea" => true
-    "dialog" if element.get("open") is none => true
-    else => {
-      // The value is left out, since `read_style` takes "until-found" to be displayed.
-      is_marked = element.get("hidden") is not none or element.get("popover") is not none
-      style = appearance.read_style(element.get("style") else "", if is_marked { "" } else { none })
-      style.is_displayed == false
-    }
-  }
+fn Layout.is_beyond_shows(self) -> Bool {
+  @element.view.is_beyond_shows() or @body.view.is_beyond_shows()
 }
