@@ -1,7 +1,8 @@
 // Words what the command says about a page.
 import ./catalog { Catalog, Version }
+import ./images { Source }
 import ./ladder
-import ./page { Source, Update }
+import ./page { Update }
 import ./tag
 
 // Returns each tag that would change, after its page and line, and then the count.
