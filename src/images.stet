@@ -6,50 +6,59 @@ import ./catalog { Catalog, Pixels, Version }
 import ./layout { Dimensions }
 import ./outline { Element, Event }
 
-// An image tag, the file that its `src` names, and those that its old `srcset` names.
-pub data Image { element: Element, line: Int, source: Source, offered: List<Source> }
+// An image tag, the file that its `src` names, and those that its old `srcset` names. A `src`
+// that's missing or blank is none.
+pub data Image { element: Element, line: Int, src: File?, offered: List<File> }
 
-pub type Source =
-  | listed(Version, Address)
-  | scripted         // a listed file that a script changes, so it says nothing of the picture
+// What an address leads to.
+pub type File =
+  | listed(Listed)
   | unlisted(Text)   // its path in the site, or its address if that's outside the site's folder
   | elsewhere(Text)  // its address
   | placeholder      // a data: address
-  | missing
+
+pub data Listed { version: Version, address: Address }
+
+// Returns the file that the tag's size and ladder come from. If a script changes the picture, the
+// file in `src` says nothing of it.
+pub fn Image.ladder_source(self) -> read Listed? {
+  if @src is some(:listed(named)) and not @element.has_data_src() { named } else { none }
+}
 
 // Returns a listed file that the old `srcset` shows in place of a picture that has no ladder, as it
 // does once she has copied a finished tag and changed its `src`.
 pub fn Image.stand_in(self) -> Version? {
-  if @source is not :scripted | :unlisted(_) | :elsewhere(_) { return none }
-  for source in @offered {
-    if source is :listed(version, _) { return version }
+  if @src is none | some(:placeholder) or @ladder_source() is not none { return none }
+  for file in @offered {
+    if file is :listed(other) { return other.version }
   }
 
   none
 }
 
-// Whether `source` has the file list's row for the file that `src` leads to, just if there is one
-// and no script changes the picture.
-spec fn is_source(element: Element, base: Base, files: Catalog, source: Source) -> Bool {
+// Whether `src` has the file list's row for the file that the tag's leads to, just if there is one.
+spec fn is_src(element: Element, base: Base, files: Catalog, src: File?) -> Bool {
   if element.tag.get("src") is some(written)
       and not written.is_blank()
-      and not element.has_data_src()
       and base.locate(written) is :local(found)
       and files.find(found.path) is some(row) {
-    source is :listed(named, src) and src == found and named == row and files.lists(named)
+    src is some(:listed(named))
+      and named.address == found
+      and named.version == row
+      and files.lists(named.version)
   } else {
-    source is not :listed(_, _)
+    src is not some(:listed(_))
   }
 }
 
 // This leaves open which base applies to the tag.
-pub spec fn Image.has_own_source(self, files: Catalog) -> Bool {
-  any base: Base { is_source(@element, base, files, @source) }
+pub spec fn Image.has_own_src(self, files: Catalog) -> Bool {
+  any base: Base { is_src(@element, base, files, @src) }
 }
 
 pub fn find(page: [u8], events: [Event], path: Str, files: Catalog) -> List<Image> {
   claim result.map(image => image.element) == outline.image_elements(events)
-  claim every image in result { image.has_own_source(files) }
+  claim every image in result { image.has_own_src(files) }
 
   var images = List<Image>(), base = Base.of_page(path), has_base_element = false
   var line = 1, counted_to = 0
@@ -64,27 +73,25 @@ pub fn find(page: [u8], events: [Event], path: Str, files: Catalog) -> List<Imag
       line += page[counted_to..element.start].count(byte => byte == '\n')
       counted_to = element.start
       offered = address.in_srcset(element.tag.get("srcset") else "")
-        .map(written => source_at(written, base, files))
-      images.push(Image { element, line, source: source_of(element, base, files), offered })
+        .map(written => file_at(written, base, files))
+      images.push(Image { element, line, src: src_of(element, base, files), offered })
     }
   }
 
   images
 }
 
-fn source_of(element: Element, base: Base, files: Catalog) -> Source {
-  claim is_source(element, base, files, result)
+fn src_of(element: Element, base: Base, files: Catalog) -> File? {
+  claim is_src(element, base, files, result)
 
-  src = element.tag.get("src") else return :missing
-  if src.is_blank() { return :missing }
-  source = source_at(src, base, files)
-  if source is :listed(_, _) and element.has_data_src() { :scripted } else { source }
+  written = try element.tag.get("src")
+  if written.is_blank() { none } else { file_at(written, base, files) }
 }
 
-fn source_at(written: Str, base: Base, files: Catalog) -> Source {
+fn file_at(written: Str, base: Base, files: Catalog) -> File {
   match base.locate(written) {
     :local(found) => if files.find(found.path) is some(version) {
-      :listed(version, found)
+      :listed(Listed { version, address: found })
     } else {
       :unlisted(found.path)
     }
@@ -93,10 +100,11 @@ fn source_at(written: Str, base: Base, files: Catalog) -> Source {
   }
 }
 
-// A picture that isn't listed keeps its own width and height, so those say how much room it takes.
+// A picture that gets no ladder keeps its own width and height, so those say how much room it
+// takes.
 pub fn Image.dimensions(self) -> Dimensions? {
-  if @source is :listed(version, _) {
-    return Dimensions { width: version.width, height: version.height }
+  if @ladder_source() is some(named) {
+    return Dimensions { width: named.version.width, height: named.version.height }
   }
 
   Dimensions { width: try @written_pixels("width"), height: try @written_pixels("height") }
@@ -109,12 +117,8 @@ fn Image.written_pixels(self, attribute: Str) -> Pixels? {
 
 // Whether there's a picture to see, and not just a tag for a script to fill, or a counter's pixel.
 pub fn Image.is_real(self) -> Bool {
-  match @source {
-    :listed(version, _) => version.width > 1 or version.height > 1
-    :scripted | :unlisted(_) | :elsewhere(_) | :placeholder =>
-      not (@is_written_tiny("width") and @is_written_tiny("height"))
-    :missing => false
-  }
+  if @ladder_source() is some(named) { return named.version.width > 1 or named.version.height > 1 }
+  @src is not none and not (@is_written_tiny("width") and @is_written_tiny("height"))
 }
 
 // A browser ignores what follows the digits, such as the slash of `height=1/>`, unless it's a %.

@@ -2,7 +2,7 @@
 import ./address { Address }
 import ./catalog { Catalog, Version }
 import ./containers { Containers }
-import ./images { Image, Source }
+import ./images { Image, Listed }
 import ./ladder
 import ./layout { Place, Screens }
 import ./loading { Loading }
@@ -35,14 +35,15 @@ pub fn updates(page: [u8], path: Str, site: Site) -> List<Update> {
   spec found = outline.events(page)
   claim result.map(update => update.image.element) == outline.image_elements(found)
   claim every update in result { update.is_retouch_of(page) }
-  claim every update in result { update.image.has_own_source(site.catalog) }
+  claim every update in result { update.image.has_own_src(site.catalog) }
 
   // Each tag has its own place, and what's written on it follows from that and from its own file.
   spec measured = result.map(update => update.image.dimensions())
   claim result.map(update => update.place)
     == layout.places(found, measured, site.containers, layout.widest(site.screens).width)
   claim every update in result {
-    if update.image.source is :listed(named, src) {
+    if update.image.src is some(:listed(Listed { version: named, address: src }))
+        and not update.image.element.has_data_src() {
       update.value(:width) == signed_decimal(named.width)
         and update.value(:height) == signed_decimal(named.height)
         and update.value(:sizes) == sizes_for(named, update.place).bytes
@@ -60,7 +61,7 @@ pub fn updates(page: [u8], path: Str, site: Site) -> List<Update> {
   // A tag whose file isn't listed keeps whatever else she wrote, but for another picture's ladder.
   claim every update in result {
     original = page[update.image.element.start..update.image.element.end]
-    update.image.source is :listed(_, _) or every attribute: tag.Attribute {
+    update.image.src is some(:listed(_)) or every attribute: tag.Attribute {
       may_change(update.image, attribute)
         or update.value(attribute) == tag.value_in(original, attribute)
     }
@@ -142,15 +143,16 @@ spec fn is_exempt(earlier: [Update], update: Update) -> Bool {
 spec fn may_change(image: Image, attribute: tag.Attribute) -> Bool {
   attribute == :loading
     or (attribute is :srcset | :sizes
-      and image.source is not :missing | :placeholder
-      and image.offered.any(source => source is :listed(_, _)))
+      and image.src is not none | some(:placeholder)
+      and image.offered.any(file => file is :listed(_)))
 }
 
 fn update_for(page: [u8], image: Image, place: Place, choice: Loading, files: Catalog) -> Update {
   spec original = page[image.element.start..image.element.end]
   claim result.image == image and result.place == place and result.is_retouch_of(page)
   claim result.value(:loading) == choice.name.bytes
-  claim if image.source is :listed(named, src) {
+  claim if image.src is some(:listed(Listed { version: named, address: src }))
+      and not image.element.has_data_src() {
     result.value(:width) == signed_decimal(named.width)
       and result.value(:height) == signed_decimal(named.height)
       and result.value(:sizes) == sizes_for(named, place).bytes
@@ -163,7 +165,7 @@ fn update_for(page: [u8], image: Image, place: Place, choice: Loading, files: Ca
 
   var written = tag.with_settings(
     page[image.element.start..image.element.end],
-    settings(image.source, place, choice, files),
+    settings(image, place, choice, files),
   )
 
   // This comes last, since a new `loading` may mend a typo, and a second run would then remove
@@ -202,9 +204,9 @@ pub fn apply(page: [u8], changes: [Update]) -> List<u8> {
 }
 
 // Returns the attributes that a tag should have.
-fn settings(source: Source, place: Place, choice: Loading, files: Catalog) -> List<Setting> {
+fn settings(image: Image, place: Place, choice: Loading, files: Catalog) -> List<Setting> {
   when = Setting { attribute: :loading, value: choice.name }
-  :listed(named, src) = source else return [when]
+  some(Listed { version: named, address: src }) = image.ladder_source() else return [when]
   [
     Setting { attribute: :width, value: "{named.width}" },
     Setting { attribute: :height, value: "{named.height}" },

@@ -1,6 +1,6 @@
 // Words what the command says about a page.
 import ./catalog { Catalog, Version }
-import ./images { Source }
+import ./images { File, Listed }
 import ./ladder
 import ./page { Update }
 import ./tag
@@ -32,7 +32,7 @@ pub fn warnings(name: Str, updates: [Update], files: Catalog) -> List<Text> {
 
 // A picture on another site can't be listed, so it isn't a mistake.
 pub fn has_mistake(updates: [Update]) -> Bool {
-  updates.any(update => update.image.source is :unlisted(_) | :missing)
+  updates.any(update => update.image.src is none | some(:unlisted(_)))
 }
 
 const by_hand = " by hand, since the tag may have a typo"
@@ -40,18 +40,23 @@ const by_hand = " by hand, since the tag may have a typo"
 fn warnings_for(update: Update, files: Catalog) -> List<Text> {
   // If a tag with no ladder of its own named a listed file in its `srcset`, and still has one,
   // she's told.
-  claim if update.image.source is :scripted | :unlisted(_) | :elsewhere(_)
-      and update.image.offered.any(source => source is :listed(_, _))
+  claim if update.image.src is some(src)
+      and (src is :unlisted(_) | :elsewhere(_)
+        or (src is :listed(_) and update.image.element.has_data_src()))
+      and update.image.offered.any(file => file is :listed(_))
       and update.value(:srcset) is not none {
     result.any(warning => warning.ends_with(by_hand))
   }
 
-  problem = match update.image.source {
-    :listed(named, _) => return warnings_for_listed(update, named, files)
-    :scripted => "the tag has data-src"
-    :unlisted(path) => "{path} isn't in the file list"
-    :elsewhere(_) | :placeholder => "the picture isn't a file of this site"
-    :missing => "the tag has no src"
+  if update.image.ladder_source() is some(named) {
+    return warnings_for_listed(update, named.version, files)
+  }
+
+  problem = match update.image.src {
+    some(:listed(_)) => "the tag has data-src"
+    some(:unlisted(path)) => "{path} isn't in the file list"
+    some(:elsewhere(_) | :placeholder) => "the picture isn't a file of this site"
+    none => "the tag has no src"
   }
 
   ["{problem}, so only its loading is set"] + warnings_for_copy(update)
@@ -69,7 +74,7 @@ fn warnings_for_copy(update: Update) -> List<Text> {
     }
   }
 
-  meant = if update.image.source is :scripted { "that a script sets" } else { "in src" }
+  meant = if update.image.src is some(:listed(_)) { "that a script sets" } else { "in src" }
   var warning = "srcset offers {shown.path} in place of the picture {meant}"
   if not removed.is_empty() {
     warning.add(
@@ -91,7 +96,7 @@ fn warnings_for_listed(update: Update, named: Version, files: Catalog) -> List<T
     }
   }
 
-  lost = Set.of(update.image.offered.filter_map(source => name_if_lost(source, named)))
+  lost = Set.of(update.image.offered.filter_map(file => name_if_lost(file, named)))
   if not lost.is_empty() {
     found.push(
       "srcset loses {lost.keys().join(", ")}, which this ladder can't draw on; "
@@ -112,11 +117,15 @@ fn warnings_for_listed(update: Update, named: Version, files: Catalog) -> List<T
 }
 
 // Returns the name of a file in the old `srcset`, if `named`'s ladder can't draw on it.
-fn name_if_lost(source: Source, named: Version) -> Text? {
-  match source {
-    :listed(version, _) => if ladder.can_draw_on(named, version) { none } else { version.path }
+fn name_if_lost(file: File, named: Version) -> Text? {
+  match file {
+    :listed(Listed { version, .. }) => if ladder.can_draw_on(named, version) {
+      none
+    } else {
+      version.path
+    }
     :unlisted(name) | :elsewhere(name) => name
-    :scripted | :placeholder | :missing => none
+    :placeholder => none
   }
 }
 
