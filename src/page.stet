@@ -1,13 +1,12 @@
 // Updates the image tags of one page.
-import ./address { Address }
-import ./catalog { Catalog, Version }
+import ./catalog { Catalog }
 import ./containers { Containers }
-import ./images { Image, Listed }
-import ./ladder
+import ./images { Image }
 import ./layout { Place, Screens }
 import ./loading { Loading }
 import ./outline
 import ./sizes
+import ./srcset
 import ./tag { Setting }
 
 pub data Site { catalog: Catalog, containers: Containers, screens: Screens }
@@ -42,13 +41,11 @@ pub fn updates(page: [u8], path: Str, site: Site) -> List<Update> {
   claim result.map(update => update.place)
     == layout.places(found, measured, site.containers, layout.widest(site.screens).width)
   claim every update in result {
-    if update.image.src is some(:listed(Listed { version: named, address: src }))
-        and not update.image.element.has_data_src() {
-      update.value(:width) == signed_decimal(named.width)
-        and update.value(:height) == signed_decimal(named.height)
-        and update.value(:sizes) == sizes_for(named, update.place).bytes
-        and update.value(:srcset)
-          == srcset(ladder_for(named, update.place, site.catalog), src).bytes
+    if update.image.src is some(:listed(named)) and not update.image.element.has_data_src() {
+      update.value(:width) == signed_decimal(named.version.width)
+        and update.value(:height) == signed_decimal(named.version.height)
+        and update.value(:sizes) == sizes.value(update.place.container, named.version.width).bytes
+        and update.value(:srcset) == srcset.value(named, update.place.width, site.catalog).bytes
     }
   }
 
@@ -151,12 +148,11 @@ fn update_for(page: [u8], image: Image, place: Place, choice: Loading, files: Ca
   spec original = page[image.element.start..image.element.end]
   claim result.image == image and result.place == place and result.is_retouch_of(page)
   claim result.value(:loading) == choice.name.bytes
-  claim if image.src is some(:listed(Listed { version: named, address: src }))
-      and not image.element.has_data_src() {
-    result.value(:width) == signed_decimal(named.width)
-      and result.value(:height) == signed_decimal(named.height)
-      and result.value(:sizes) == sizes_for(named, place).bytes
-      and result.value(:srcset) == srcset(ladder_for(named, place, files), src).bytes
+  claim if image.src is some(:listed(named)) and not image.element.has_data_src() {
+    result.value(:width) == signed_decimal(named.version.width)
+      and result.value(:height) == signed_decimal(named.version.height)
+      and result.value(:sizes) == sizes.value(place.container, named.version.width).bytes
+      and result.value(:srcset) == srcset.value(named, place.width, files).bytes
   } else {
     every attribute: tag.Attribute {
       may_change(image, attribute) or result.value(attribute) == tag.value_in(original, attribute)
@@ -206,53 +202,12 @@ pub fn apply(page: [u8], changes: [Update]) -> List<u8> {
 // Returns the attributes that a tag should have.
 fn settings(image: Image, place: Place, choice: Loading, files: Catalog) -> List<Setting> {
   when = Setting { attribute: :loading, value: choice.name }
-  some(Listed { version: named, address: src }) = image.ladder_source() else return [when]
+  named = image.ladder_source() else return [when]
   [
-    Setting { attribute: :width, value: "{named.width}" },
-    Setting { attribute: :height, value: "{named.height}" },
-    Setting { attribute: :srcset, value: srcset(ladder_for(named, place, files), src) },
-    Setting { attribute: :sizes, value: sizes_for(named, place) },
+    Setting { attribute: :width, value: "{named.version.width}" },
+    Setting { attribute: :height, value: "{named.version.height}" },
+    Setting { attribute: :srcset, value: srcset.value(named, place.width, files) },
+    Setting { attribute: :sizes, value: sizes.value(place.container, named.version.width) },
     when,
   ]
-}
-
-fn ladder_for(named: Version, place: Place, files: Catalog) -> List<Version> {
-  claim result == ladder.choose(named, files.versions_of(named.picture), place.width)
-
-  // Each rung is a row of the file list, and shows the same picture in the same crop.
-  claim every rung in result {
-    if files.lists(named) {
-      files.lists(rung) and (rung == named or ladder.is_smaller_size(named, rung))
-    }
-  }
-
-  // No useful row is overlooked.
-  claim every version: Version {
-    if files.lists(version) and ladder.is_smaller_size(named, version) {
-      version.width >= result[0].width or ladder.is_covered(result, version)
-    }
-  }
-
-  ladder.choose(named, files.versions_of(named.picture), place.width)
-}
-
-fn srcset(rungs: [Version], src: Address) -> Text {
-  // Each file's address is followed by that file's own width, narrowest first.
-  claim result.bytes
-    == rungs.reversed()
-      .map(rung => src.written_for(rung.path).bytes + " " + signed_decimal(rung.width) + "w")
-      .join(", ")
-
-  rungs.reversed().map(rung => "{src.written_for(rung.path)} {rung.width}w").join(", ")
-}
-
-// Under `width: auto`, a browser shows a picture as wide as `sizes` says. So that's never more than
-// the named file's width, or a small picture would be stretched to fill its container.
-fn sizes_for(named: Version, place: Place) -> Text {
-  if place.container is some(container) and not container.narrow.is_empty() {
-    return sizes.value(container, named.width)
-  }
-
-  width = if place.container is not none { min(place.width, named.width) } else { named.width }
-  "(max-width: {width}px) 100vw, {width}px"
 }

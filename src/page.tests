@@ -16,13 +16,6 @@ test "each crop has a ladder of its own, which suits its container" {
   ]
 }
 
-test "sizes never stretches a picture beyond its own width" {
-  expect values(
-    updated("<main><img src=img/harbor-400.jpg></main><img src=img/harbor.jpg>"),
-    "sizes",
-  ) == ["(max-width: 400px) 100vw, 400px", "(max-width: 1600px) 100vw, 1600px"]
-}
-
 test "stale values are replaced" {
   page =
     updated("<img src='img/a, b.png' width=1 height=2 srcset='x.jpg 2x' sizes=9px loading=lazy>")

@@ -1,4 +1,4 @@
-// Works out `sizes` for a picture whose container has rows for narrower screens.
+// Works out `sizes`: how wide a picture is shown on each screen.
 import ./catalog { Pixels }
 import ./containers { Columns, Container, Row }
 
@@ -28,8 +28,19 @@ spec fn is_width(length: Length, row: Row, file_width: Int, screen_width: Int) -
   }
 }
 
-// Returns the attribute's value, for a tag whose `src` is `file_width` wide.
-pub fn value(container: Container, file_width: Pixels) -> Text {
+// Returns the attribute's value, for a tag whose `src` is `file_width` wide. Under `width: auto`, a
+// browser shows a picture as wide as `sizes` says. So that's never more than the file's width, or a
+// small picture would be stretched to fill its container.
+pub fn value(nearest: Frozen<Container>?, file_width: Pixels) -> Text {
+  container = nearest else return filling(file_width)
+  if container.narrow.is_empty() { return filling(min(container.widest_column(), file_width)) }
+  row_by_row(container, file_width)
+}
+
+// Without rows for narrower screens, a picture is taken to fill any screen that it doesn't fit on.
+fn filling(width: Pixels) -> Text { "(max-width: {width}px) 100vw, {width}px" }
+
+fn row_by_row(container: Container, file_width: Pixels) -> Text {
   sizes = choose(container, file_width)
   conditions = sizes.entries.map(entry => "(max-width: {entry.up_to}px) {entry.length.text()}, ")
   conditions.join("") + sizes.last.text()

@@ -1,9 +1,17 @@
 import html
+import ./helpers { updated, values }
 
 fn value_for(rows: Str, file_width: Pixels) -> Text {
   listed = containers.parse("container,width,columns,up_to\n{rows}")
   container = listed.find(html.Tag { name: "p" }) else panic("it's listed")
-  value(container, file_width)
+  row_by_row(container, file_width)
+}
+
+test "sizes never stretches a picture beyond its own width" {
+  expect values(
+    updated("<main><img src=img/harbor-400.jpg></main><img src=img/harbor.jpg>"),
+    "sizes",
+  ) == ["(max-width: 400px) 100vw, 400px", "(max-width: 1600px) 100vw, 1600px"]
 }
 
 const grid = "p,1200,3,\np,1200,2,900\np,1200,1,600"
@@ -41,6 +49,7 @@ test "the plain row is for screens beyond the largest up_to" {
 
 type Small = Int where 1 <= it <= 24
 type Few = Int where 1 <= it <= 4
+
 data Drawn { width: Small, columns: Few }
 
 fn model_size(row: Drawn, file_width: Int, screen: Int) -> Text {
