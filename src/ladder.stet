@@ -56,10 +56,6 @@ pub fn choose(named: Version, versions: [Version], display_width: Pixels) -> Lis
   // Each rung is a listed file with its listed numbers, and shows the same picture in the same
   // crop.
   claim every rung in result { rung == named or versions.has(rung) }
-  claim every rung in result {
-    rung.picture == named.picture and rung.width <= named.width and has_shape_of(named, rung)
-  }
-
   claim every rung in result { rung == named or is_smaller_size(named, rung) }
 
   // No rung is a near duplicate of any above it.
@@ -90,12 +86,8 @@ pub fn choose(named: Version, versions: [Version], display_width: Pixels) -> Lis
 
   // A smaller version is only left out if it's as wide as the top, or a near duplicate.
   claim every version in versions {
-    if version.picture == named.picture
-        and version.width < result[0].width
-        and has_shape_of(named, version) {
-      any rung in result {
-        rung.width >= version.width and is_near_duplicate(rung, version)
-      }
+    if is_smaller_size(named, version) {
+      version.width >= result[0].width or is_covered(result, version)
     }
   }
 

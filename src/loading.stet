@@ -21,18 +21,8 @@ pub fn choose(tags: [Candidate]) -> List<Loading> {
     (result[at] == :lazy) == (not tag.estimate.is_on_first_screen and not is_exempt)
   }
 
-  // Nobody waits for the first picture, or for one on the first screen.
-  claim if tags.size > 0 { result[0] == :eager }
-  claim if tags.find_where(tag => tag.is_real) is some(first) { result[first] == :eager }
-  claim if tags.find_where(tag => tag.is_real and not tag.estimate.place.is_hidden) is some(first) {
-    result[first] == :eager
-  }
-
-  claim every at, tag in tags {
-    if tag.estimate.is_on_first_screen { result[at] == :eager }
-  }
-
-  // Off the first screen, the only real pictures that load at once are those two.
+  // Off the first screen, the only real pictures that load at once are the first, and the first
+  // that isn't hidden.
   claim every at, tag in tags {
     if tag.is_real and not tag.estimate.is_on_first_screen and result[at] == :eager {
       tags.find_where(each => each.is_real) == at

@@ -32,74 +32,36 @@ pub spec fn Update.value(self, attribute: tag.Attribute) -> [u8]? {
 // Returns an update for each image tag, in order. `path` is where the page is in the site.
 pub fn updates(page: [u8], path: Str, site: Site) -> List<Update> {
   spec found = outline.events(page)
+  spec measured = result.map(update => update.image.dimensions())
+  spec estimated = layout.estimates(found, measured, site.containers, site.screens)
+
+  // Each tag keeps her own attributes, and its values follow from its own file and its own place.
   claim result.map(update => update.image.element) == outline.image_elements(found)
   claim every update in result { update.is_retouch_of(page) }
   claim every update in result { update.image.has_own_src(site.catalog) }
-
-  // Each tag has its own place, and what's written on it follows from that and from its own file.
-  spec measured = result.map(update => update.image.dimensions())
+  claim every update in result { update.has_right_size_and_ladder(page, site.catalog) }
   claim result.map(update => update.place)
     == layout.places(found, measured, site.containers, layout.widest(site.screens).width)
-  claim every update in result {
-    if update.image.src is some(:listed(named)) and not update.image.element.has_data_src() {
-      update.value(:width) == signed_decimal(named.version.width)
-        and update.value(:height) == signed_decimal(named.version.height)
-        and update.value(:sizes) == sizes.value(update.place.container, named.version.width).bytes
-        and update.value(:srcset) == srcset.value(named, update.place.width, site.catalog).bytes
-    }
-  }
 
-  spec estimated = layout.estimates(found, measured, site.containers, site.screens)
   claim every at, update in result {
     is_late = not estimated[at].is_on_first_screen and not is_exempt(result[..at], update)
     update.value(:loading) == if is_late { "lazy".bytes } else { "eager".bytes }
   }
 
-  // A tag whose file isn't listed keeps whatever else she wrote, but for another picture's ladder.
-  claim every update in result {
-    original = page[update.image.element.start..update.image.element.end]
-    update.image.src is some(:listed(_)) or every attribute: tag.Attribute {
-      may_change(update.image, attribute)
-        or update.value(attribute) == tag.value_in(original, attribute)
+  // Nobody waits for the first real picture, or for the first that isn't hidden.
+  claim every at, update in result {
+    if result.find_where(each => each.image.is_real()) == at
+        or result.find_where(each => each.is_unhidden_picture()) == at {
+      update.value(:loading) == "eager".bytes
     }
   }
 
-  // So does a tag that a script changes, since a size or a ladder would hold it to its first
-  // picture.
-  claim every update in result {
-    original = page[update.image.element.start..update.image.element.end]
-    not update.image.element.has_data_src() or every attribute: tag.Attribute {
-      may_change(update.image, attribute)
-        or update.value(attribute) == tag.value_in(original, attribute)
-    }
-  }
-
-  // Nobody waits for the first picture, or for one on the first screen of any screen.
-  claim if result.size > 0 { result[0].value(:loading) == "eager".bytes }
-  claim if result.find_where(update => update.image.is_real()) is some(first) {
-    result[first].value(:loading) == "eager".bytes
-  }
-
-  claim if result.find_where(update => update.is_unhidden_picture()) is some(first) {
-    result[first].value(:loading) == "eager".bytes
-  }
-
+  // Nor does anybody wait for one that's in view on the first screen of any screen.
   claim every screen in site.screens {
     every at, place in layout.places(found, measured, site.containers, screen.width) {
       if not place.is_beyond_shows and place.top < screen.height {
         result[at].value(:loading) == "eager".bytes
       }
-    }
-  }
-
-  // But for the first pictures, one that's out of view on every screen is never fetched early.
-  claim every at, update in result {
-    is_out_of_view = every screen in site.screens {
-      layout.places(found, measured, site.containers, screen.width)[at].is_beyond_shows
-    }
-
-    if is_out_of_view and not is_exempt(result[..at], update) {
-      update.value(:loading) == "lazy".bytes
     }
   }
 
@@ -136,6 +98,23 @@ spec fn is_exempt(earlier: [Update], update: Update) -> Bool {
     or (update.is_unhidden_picture() and not earlier.any(each => each.is_unhidden_picture()))
 }
 
+// A listed picture gets its row's size, and its ladder. A tag whose file isn't listed, or that has
+// `data-src`, keeps whatever she wrote, but for another picture's ladder.
+spec fn Update.has_right_size_and_ladder(self, page: [u8], files: Catalog) -> Bool {
+  if @image.src is some(:listed(named)) and not @image.element.has_data_src() {
+    @value(:width) == signed_decimal(named.version.width)
+      and @value(:height) == signed_decimal(named.version.height)
+      and @value(:sizes) == sizes.value(@place.container, named.version.width).bytes
+      and @value(:srcset)
+        == srcset.text(srcset.rungs_for(named.version, @place.width, files), named.address).bytes
+  } else {
+    page.slice(@image.element.start, @image.element.end) is some(original)
+      and every attribute: tag.Attribute {
+        may_change(@image, attribute) or @value(attribute) == tag.value_in(original, attribute)
+      }
+  }
+}
+
 // Whether a tag that gets no ladder may have this attribute changed.
 spec fn may_change(image: Image, attribute: tag.Attribute) -> Bool {
   attribute == :loading
@@ -145,19 +124,9 @@ spec fn may_change(image: Image, attribute: tag.Attribute) -> Bool {
 }
 
 fn update_for(page: [u8], image: Image, place: Place, choice: Loading, files: Catalog) -> Update {
-  spec original = page[image.element.start..image.element.end]
   claim result.image == image and result.place == place and result.is_retouch_of(page)
+  claim result.has_right_size_and_ladder(page, files)
   claim result.value(:loading) == choice.name.bytes
-  claim if image.src is some(:listed(named)) and not image.element.has_data_src() {
-    result.value(:width) == signed_decimal(named.version.width)
-      and result.value(:height) == signed_decimal(named.version.height)
-      and result.value(:sizes) == sizes.value(place.container, named.version.width).bytes
-      and result.value(:srcset) == srcset.value(named, place.width, files).bytes
-  } else {
-    every attribute: tag.Attribute {
-      may_change(image, attribute) or result.value(attribute) == tag.value_in(original, attribute)
-    }
-  }
 
   var written = tag.with_settings(
     page[image.element.start..image.element.end],
@@ -168,6 +137,19 @@ fn update_for(page: [u8], image: Image, place: Place, choice: Loading, files: Ca
   // more.
   if image.stand_in() is not none { written = tag.without_ladder(written) }
   Update { image, place, written }
+}
+
+// Returns the attributes that a tag should have.
+fn settings(image: Image, place: Place, choice: Loading, files: Catalog) -> List<Setting> {
+  when = Setting { attribute: :loading, value: choice.name }
+  named = image.ladder_source() else return [when]
+  [
+    Setting { attribute: :width, value: "{named.version.width}" },
+    Setting { attribute: :height, value: "{named.version.height}" },
+    Setting { attribute: :srcset, value: srcset.value(named, place.width, files) },
+    Setting { attribute: :sizes, value: sizes.value(place.container, named.version.width) },
+    when,
+  ]
 }
 
 // Where the last of `changes` ends in the original page.
@@ -197,17 +179,4 @@ pub fn apply(page: [u8], changes: [Update]) -> List<u8> {
 
   output.extend(page[done..])
   output
-}
-
-// Returns the attributes that a tag should have.
-fn settings(image: Image, place: Place, choice: Loading, files: Catalog) -> List<Setting> {
-  when = Setting { attribute: :loading, value: choice.name }
-  named = image.ladder_source() else return [when]
-  [
-    Setting { attribute: :width, value: "{named.version.width}" },
-    Setting { attribute: :height, value: "{named.version.height}" },
-    Setting { attribute: :srcset, value: srcset.value(named, place.width, files) },
-    Setting { attribute: :sizes, value: sizes.value(place.container, named.version.width) },
-    when,
-  ]
 }

@@ -6,12 +6,10 @@ import ./ladder
 
 // Returns the attribute's value, for a tag whose `src` is `named`.
 pub fn value(named: Listed, display_width: Pixels, files: Catalog) -> Text {
-  claim result == text(rungs_for(named.version, display_width, files), named.address)
-
   text(rungs_for(named.version, display_width, files), named.address)
 }
 
-fn rungs_for(named: Version, display_width: Pixels, files: Catalog) -> List<Version> {
+pub fn rungs_for(named: Version, display_width: Pixels, files: Catalog) -> List<Version> {
   claim result == ladder.choose(named, files.versions_of(named.picture), display_width)
 
   // Each rung is a row of the file list, and shows the same picture in the same crop.
@@ -31,7 +29,7 @@ fn rungs_for(named: Version, display_width: Pixels, files: Catalog) -> List<Vers
   ladder.choose(named, files.versions_of(named.picture), display_width)
 }
 
-fn text(rungs: [Version], src: Address) -> Text {
+pub fn text(rungs: [Version], src: Address) -> Text {
   // Each file's address is followed by that file's own width, narrowest first.
   claim result.bytes
     == rungs.reversed()
