@@ -1,4 +1,5 @@
 // Updates the image tags of one page.
+import ./attributes { Attribute, value_in }
 import ./catalog { Catalog }
 import ./containers { Containers }
 import ./images { Image }
@@ -25,9 +26,7 @@ pub spec fn Update.is_retouch_of(self, page: [u8]) -> Bool {
 }
 
 // What a browser reads for this attribute in the new tag.
-pub spec fn Update.value(self, attribute: tag.Attribute) -> [u8]? {
-  tag.value_in(@written, attribute)
-}
+pub spec fn Update.value(self, attribute: Attribute) -> [u8]? { value_in(@written, attribute) }
 
 // Returns an update for each image tag, in order. `path` is where the page is in the site.
 pub fn updates(page: [u8], path: Str, site: Site) -> List<Update> {
@@ -109,14 +108,14 @@ spec fn Update.has_right_size_and_ladder(self, page: [u8], files: Catalog) -> Bo
         == srcset.text(srcset.rungs_for(named.version, @place.width, files), named.address).bytes
   } else {
     page.slice(@image.element.start, @image.element.end) is some(original)
-      and every attribute: tag.Attribute {
-        may_change(@image, attribute) or @value(attribute) == tag.value_in(original, attribute)
+      and every attribute: Attribute {
+        may_change(@image, attribute) or @value(attribute) == value_in(original, attribute)
       }
   }
 }
 
 // Whether a tag that gets no ladder may have this attribute changed.
-spec fn may_change(image: Image, attribute: tag.Attribute) -> Bool {
+spec fn may_change(image: Image, attribute: Attribute) -> Bool {
   attribute == :loading
     or (attribute is :srcset | :sizes
       and image.src is not none | some(:placeholder)

@@ -108,7 +108,7 @@ fn tokens_without_settings(page: Str) -> List<html.Token> {
   html.tokens(page).map(token => match token {
     :start(start) if start.name == "img" => :start(html.Tag {
       ..start,
-      attributes: start.attributes.filter(((name, _)) => tag.Attribute.from_name(name) is none),
+      attributes: start.attributes.filter(((name, _)) => Attribute.from_name(name) is none),
     })
     else => token
   })

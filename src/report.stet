@@ -1,9 +1,9 @@
 // Words what the command says about a page.
+import ./attributes { Attribute }
 import ./catalog { Catalog, Version }
 import ./images { File, Listed }
 import ./ladder
 import ./page { Update }
-import ./tag
 
 // Returns each tag that would change, after its page and line, and then the count.
 pub fn preview(name: Str, original: [u8], updates: [Update]) -> List<Text> {
@@ -66,8 +66,8 @@ fn warnings_for(update: Update, files: Catalog) -> List<Text> {
 fn warnings_for_copy(update: Update) -> List<Text> {
   shown = update.image.stand_in() else return []
   var removed = List<Text>(), left = List<Text>()
-  for attribute in [tag.Attribute.srcset, :sizes] {
-    if tag.has(update.written, attribute) {
+  for attribute in [Attribute.srcset, :sizes] {
+    if attributes.has(update.written, attribute) {
       left.push(attribute.name)
     } else if update.image.element.tag.get(attribute.name) is not none {
       removed.push(attribute.name)

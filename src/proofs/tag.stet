@@ -1,14 +1,6 @@
 // Shows how a browser reads a tag's slot, before and after it's filled or emptied.
 part of tag
 
-// Whether this is a whole image tag whose attributes begin at `starts`.
-spec fn are_all_starts(tag: [u8], starts: [Size]) -> Bool {
-  reading.is_image_tag(tag)
-    and reading.are_starts(tag, starts)
-    and reading.attributes(tag) == reading.attributes_at(tag, starts)
-    and reading.stop(tag, starts) < tag.size
-}
-
 // Whether `attribute` is at `position`, and there's only space between `from` and its name.
 spec fn is_cut_point(
   tag: [u8],
@@ -22,19 +14,6 @@ spec fn is_cut_point(
     and from <= starts[position]
     and reading.attribute_at(tag, starts[position]).name == attribute.name.bytes
     and every at in from..starts[position] { reading.is_space(tag[at]) }
-}
-
-proof fn first_is_read(tag: [u8], starts: [Size], attribute: Attribute, position: Int) {
-  require are_all_starts(tag, starts), 0 <= position <= starts.size
-
-  spec list = reading.attributes(tag)
-
-  require every each in list[..position] { each.name != attribute.name.bytes }
-  require position == starts.size or list[position].name == attribute.name.bytes
-
-  claim value_in(tag, attribute) == list.get(position)?.value
-
-  reading.first_value_of_joined(list[..position], list[position..], attribute.name)
 }
 
 proof fn slot_is_filled(
