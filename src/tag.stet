@@ -2,50 +2,14 @@
 part proofs/tag
 
 import ./attributes {
-  Attribute, are_all_starts, attribute_starts, ends_tag_name, is_html_space, is_unrelated, name_at,
-  old_value, parts_at, position_of, start_of_space, unrelated, value_in,
+  Attribute, are_all_starts, attribute_starts, ends_tag_name, is_unrelated, old_value, parts_at,
+  position_of, start_of_space, unrelated, value_in,
 }
-import ./php
 import ./reading { tag_name_end }
+import ./typos
 
 // A value goes between double quotes as it is, so whoever makes one has to escape it.
 pub type Value = Text where not it.has('"')
-
-// Whether a tag whose attributes begin at `starts` has no typo, and every value in quotes. Her own
-// attributes may hold anything.
-spec fn is_tidy(tag: [u8], starts: [Size]) -> Bool {
-  every start in starts { start < tag.size and is_tidy_at(tag, start) }
-}
-
-spec fn is_tidy_at(tag: [u8], start: Int) -> Bool {
-  opaque
-
-  require 0 <= start < tag.size
-
-  span = reading.span_at(tag, start)
-  found = reading.attribute_at(tag, start)
-  is_quoted = span.value_end < span.end
-  is_lone_name = span.name_end == span.end and start > 0 and reading.is_space(tag[start - 1])
-  (is_quoted or is_lone_name)
-    and (every byte in tag[start..span.name_end] { byte is not '"' | '\'' | '<' | '=' })
-    and (is_unrelated(found.name) or not shows_missing_quote(found.value))
-}
-
-// Whether a value holds the end of its tag, or ends with the next attribute's name and =. Only a
-// media query, in its parentheses, and a drawing have a > of their own.
-spec fn shows_missing_quote(value: [u8]) -> Bool {
-  opaque
-
-  any at, byte in value {
-    is_tag_end = byte == '>'
-      and value[..at].count(each => each == '(') <= value[..at].count(each => each == ')')
-      and not value.contains("image/svg")
-    is_before_name = reading.is_space(byte)
-      and value[value.size - 1] == '='
-      and every inner in at + 1..value.size - 1 { value[inner] is 'a'..='z' | 'A'..='Z' | '-' }
-    is_tag_end or is_before_name
-  }
-}
 
 // Where an attribute goes: in place of the bytes `start..end`, which may be none, and after
 // `separator` and `position` other attributes.
@@ -72,7 +36,7 @@ pub fn with_attribute(tag: [u8], attribute: Attribute, value: Value) -> List<u8>
   claim if value_in(tag, attribute) == value.bytes { result == tag }
 
   // In a tidy tag, an old value is never left behind the new one.
-  claim if is_tidy(tag, attribute_starts(tag))
+  claim if typos.is_tidy(tag, attribute_starts(tag))
       and not (value_in(tag, attribute) else []).is_empty() {
     reading.attributes(result).size == reading.attributes(tag).size
   }
@@ -151,7 +115,7 @@ fn without(tag: [u8], attribute: Attribute) -> List<u8>? {
 
   starts = attribute_starts(tag)
   position = try position_of(tag, starts, attribute)
-  if may_be_text(tag, starts, position) { return none }
+  if typos.may_be_text(tag, starts, position) { return none }
 
   start = starts[position]
   for from in [start_of_space(tag, start), start] {
@@ -211,133 +175,23 @@ spec fn is_slot(tag: [u8], starts: [Size], attribute: Attribute, slot: Slot) -> 
 fn slot_for(tag: [u8], starts: [Size], attribute: Attribute) -> Slot {
   proved require are_all_starts(tag, starts)
   claim is_slot(tag, starts, attribute, result)
-  claim if is_tidy(tag, starts) and not (value_in(tag, attribute) else []).is_empty() {
+  claim if typos.is_tidy(tag, starts) and not (value_in(tag, attribute) else []).is_empty() {
     result.start < result.end
   }
 
-  // An old attribute that may be her text stays, and a browser reads the new one as it comes first.
+  // The place after the tag's name is always safe. A browser reads what's there first, so an old
+  // attribute that may be her text can stay.
   first = Slot { position: 0, start: tag_name_end, end: tag_name_end, separator: " " }
   if position_of(tag, starts, attribute) is some(position) {
-    if may_be_text(tag, starts, position) { return first }
+    if typos.may_be_text(tag, starts, position) { return first }
     start = starts[position]
     return Slot { position, start, end: parts_at(tag, start).end }
   }
 
-  // After a typo such as a stray quote, the end of the last attribute may be in the middle of her
-  // text, and a > in her PHP may end the tag. The place after the tag's name is always safe.
-  if starts.last() is some(last) and not has_typo(tag, starts) {
-    at = parts_at(tag, last).end
-    if php.ends_in_code(tag[..at]) { return first }
-    return Slot {
-      position: starts.size,
-      start: at,
-      end: at,
-      separator: separator_before(tag, last),
-    }
-  }
-
-  first
-}
-
-// Whether one of the program's attributes may really be her text, or hold some of it.
-fn may_be_text(tag: [u8], starts: [Size], position: Size) -> Bool {
-  proved require are_all_starts(tag, starts), position < starts.size
-
-  spec found = reading.attribute_at(tag, starts[position])
-  claim if is_tidy(tag, starts) and not is_unrelated(found.name) and not found.value.is_empty() {
-    not result
-  }
-
-  has_run_on(tag, starts[position], has_typo(tag, starts)) or may_be_spilled(tag, starts, position)
-}
-
-// Whether a value seems to have taken in what follows it, as in `width= alt=Dawn`, or in
-// `width="400>`, which goes on to the next quote in the page.
-fn has_run_on(tag: [u8], start: Size, is_near_typo: Bool) -> Bool {
-  parts = parts_at(tag, start)
-  value = tag[parts.value_start..parts.value_end]
-  if not parts.is_quoted() { return value.has('=') or value.has('<') }
-
-  // A quote in her PHP looks like a typo, and ends the value in the middle of the code.
-  if is_near_typo {
-    return value.trim_end().ends_with("=") or has_tag_end(value) or php.ends_in_code(value)
-  }
-
-  // A missing quote nearly always leaves a stray one further on. Without that it takes more to be
-  // suspicious, since an address may end in =, and a drawing's may hold markup.
-  ends_in_name(value) or (has_tag_end(value) and not value.contains("image/svg"))
-}
-
-// A media query has its > in parentheses.
-fn has_tag_end(value: [u8]) -> Bool {
-  claim if result and not value.contains("image/svg") { shows_missing_quote(value) }
-
-  var depth = 0
-  for byte in value {
-    if byte == '>' and depth <= 0 { return true }
-    if byte == '(' { depth += 1 }
-    if byte == ')' { depth -= 1 }
-  }
-
-  false
-}
-
-// Whether `value` ends the way `400 alt=` does.
-fn ends_in_name(value: [u8]) -> Bool {
-  claim if result { shows_missing_quote(value) }
-
-  rest = value.strip_suffix("=") else return false
-  before = rest.find_last_where(byte => not byte.is_letter() and byte != '-') else return false
-  is_html_space(rest[before])
-}
-
-// Whether what a browser takes for an attribute may be part of some text before it, as `width` is
-// in `alt='Ann's width chart'` and in `alt=Full width view`.
-fn may_be_spilled(tag: [u8], starts: [Size], position: Size) -> Bool {
-  if has_typo(tag, starts[..position]) { return true }
-  if parts_at(tag, starts[position]).is_quoted() { return false }
-
-  text_at = starts[..position].find_where(start => may_hold_words(tag, start)) else return false
-  starts[text_at..].any(start => not is_well_formed(tag, start) or is_loose_word(tag, start))
-}
-
-fn may_hold_words(tag: [u8], start: Size) -> Bool {
-  is_technical =
-    name_at(tag, start) == "src" or Attribute.from_name(name_at(tag, start)) is not none
-  if is_technical {
-    has_run_on(tag, start, is_near_typo: true)
-  } else {
-    not parts_at(tag, start).is_bare()
-  }
-}
-
-// Whether this is a bare name, other than those that an image tag may really have.
-fn is_loose_word(tag: [u8], start: Size) -> Bool {
-  name = name_at(tag, start)
-  parts_at(tag, start).is_bare()
-    and not name.starts_with("data-")
-    and name is not "alt" | "crossorigin" | "hidden" | "ismap"
-}
-
-fn is_quote(byte: u8) -> Bool { byte is '"' | '\'' }
-
-fn has_typo(tag: [u8], starts: [Size]) -> Bool {
-  not starts.all(start => is_well_formed(tag, start))
-}
-
-fn is_well_formed(tag: [u8], start: Size) -> Bool {
-  claim if result { not reading.awaits_value(tag, start) }
-  claim if is_tidy_at(tag, start) { result }
-
-  // Whatever was put after a bare `alt=` would become its value.
-  parts = parts_at(tag, start)
-  awaits_value = parts.name_end < parts.value_start and parts.value_start == parts.end
-  has_stray_quote = (parts.is_bare() and is_quote(tag[start - 1]))
-    or (not parts.is_quoted() and is_quote(tag[parts.end - 1]))
-
-  not awaits_value
-    and not has_stray_quote
-    and not tag[start..parts.name_end].any(byte => is_quote(byte) or byte is '<' | '=')
+  last = starts.last() else return first
+  if typos.may_end_early(tag, starts) { return first }
+  at = parts_at(tag, last).end
+  Slot { position: starts.size, start: at, end: at, separator: separator_before(tag, last) }
 }
 
 // If the attribute begins a line, the next one gets a line of its own with the same indent.

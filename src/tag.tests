@@ -1,6 +1,6 @@
 import html
 
-fn with_width(tag: Str) -> Text { with_attribute(tag, :width, "8").utf8_lossy() }
+pub fn with_width(tag: Str) -> Text { with_attribute(tag, :width, "8").utf8_lossy() }
 
 test "a new attribute goes after the last one" {
   expect with_width("<img>") == `<img width="8">`
@@ -58,54 +58,7 @@ test "of a repeated attribute, the one that a browser reads is set" {
   expect with_width("<img width=1 width=2>") == `<img width="8" width=2>`
 }
 
-test "text with a typo in it isn't split" {
-  expect with_width("<img alt=>") == `<img width="8" alt=>`
-  expect with_width(`<img alt="the "blue" hour">`) == `<img width="8" alt="the "blue" hour">`
-  expect with_width(`<img alt="a"=b c>`) == `<img width="8" alt="a"=b c>`
-  expect with_width("<img alt='Ann's >") == `<img width="8" alt='Ann's >`
-  expect with_width("<img src=a <figcaption>") == `<img width="8" src=a <figcaption>`
-}
-
-test "a word in text with a stray quote isn't taken for the attribute" {
-  text = each(`alt='Ann's width chart'`, `alt="the "full Width view""`)
-  expect with_width("<img {text}>") == "<img width=\"8\" {text}>"
-  expect with_width("<img width=3 {text}>") == "<img width=\"8\" {text}>"
-}
-
-test "a word in text with no quotes isn't taken for the attribute" {
-  text = each("alt=Full width view", "alt=“Full width view”", "alt=Print width=40 cm")
-  expect with_width("<img {text}>") == "<img width=\"8\" {text}>"
-}
-
-test "nor is a measurement in text with a stray quote, or the next tag's own width" {
-  text = each(
-    `alt='Ann's print, width=40 cm'`,
-    `alt="A 12" width=30 cm print"`,
-    `alt="12" width`,
-    `alt="Dawn><video src="v.mp4" width="640"`,
-    `alt="Dawn" <video width="640"`,
-  )
-
-  expect with_width("<img {text}>") == "<img width=\"8\" {text}>"
-}
-
-test "an old value that has run on into her text isn't overwritten" {
-  text = each(
-    `width="400><figcaption>Dawn</figcaption><img src="b.jpg"`,
-    `width="400><!-- a 12" print --`,
-    `width="400>A print, 12" `,
-    `width="400 alt="Dawn"`,
-    `width="400 alt="`,
-    `height="300 alt="Width of the bay"`,
-    `width= alt="Dawn"`,
-    `width= alt=Dawn`,
-    `width=400<figcaption`,
-  )
-
-  expect with_width("<img {text}>") == "<img width=\"8\" {text}>"
-}
-
-fn stripped(tag: Str) -> Text { without_ladder(tag).utf8_lossy() }
+pub fn stripped(tag: Str) -> Text { without_ladder(tag).utf8_lossy() }
 
 test "srcset and sizes go with the space before them, repeats and all" {
   expect stripped("<img a\r\n\tSRCSET = 'x'  b sizes=9px >") == "<img a  b >"
@@ -119,20 +72,6 @@ test "the space stays where the rest of the tag would read differently without i
   expect stripped(`<img src=a.jpg srcset="x"sizes="y"alt="z">`) == `<img src=a.jpg alt="z">`
   expect stripped(`<img ismap srcset="x"alt="z">`) == `<img ismap alt="z">`
   expect stripped(`<img srcset="x"alt="z">`) == `<img alt="z">`
-}
-
-test "one that may be her text stays, and so does one that keeps two others apart" {
-  text = each(
-    `srcset="x 800w alt="Dawn"`,
-    `sizes="9px><figcaption>Dawn</figcaption><img src="b.jpg"`,
-    `alt='Ann's sizes chart'`,
-    `alt=All sizes sold`,
-    `alt='Ann's' srcset="x"`,
-    `alt srcset="x" ="y"`,
-  )
-
-  expect stripped("<img {text}>") == "<img {text}>"
-  expect stripped("<img srcset='x' sizes='y' {text}>") == "<img {text}>"
 }
 
 table Fragment | text: Str {

@@ -2,6 +2,7 @@
 import server/scenarios
 import ./command { run_on, with_site }
 import ./helpers { updated, values, warnings }
+import ./tag { stripped, with_width }
 
 test "her alternative text stays whole, with a stray quote or with no quotes" with scenarios {
   page = """
@@ -19,6 +20,67 @@ test "her alternative text stays whole, with a stray quote or with no quotes" wi
     outcome = run_on(page, arguments: "-n")
     expect outcome.exit_code == 0 and outcome.stdout == preview
   })
+}
+
+test "text with a typo in it isn't split" {
+  expect with_width("<img alt=>") == `<img width="8" alt=>`
+  expect with_width(`<img alt="the "blue" hour">`) == `<img width="8" alt="the "blue" hour">`
+  expect with_width(`<img alt="a"=b c>`) == `<img width="8" alt="a"=b c>`
+  expect with_width("<img alt='Ann's >") == `<img width="8" alt='Ann's >`
+  expect with_width("<img src=a <figcaption>") == `<img width="8" src=a <figcaption>`
+}
+
+test "a word in text with a stray quote isn't taken for the attribute" {
+  text = each(`alt='Ann's width chart'`, `alt="the "full Width view""`)
+  expect with_width("<img {text}>") == "<img width=\"8\" {text}>"
+  expect with_width("<img width=3 {text}>") == "<img width=\"8\" {text}>"
+}
+
+test "a word in text with no quotes isn't taken for the attribute" {
+  text = each("alt=Full width view", "alt=“Full width view”", "alt=Print width=40 cm")
+  expect with_width("<img {text}>") == "<img width=\"8\" {text}>"
+}
+
+test "nor is a measurement in text with a stray quote, or the next tag's own width" {
+  text = each(
+    `alt='Ann's print, width=40 cm'`,
+    `alt="A 12" width=30 cm print"`,
+    `alt="12" width`,
+    `alt="Dawn><video src="v.mp4" width="640"`,
+    `alt="Dawn" <video width="640"`,
+  )
+
+  expect with_width("<img {text}>") == "<img width=\"8\" {text}>"
+}
+
+test "an old value that has run on into her text isn't overwritten" {
+  text = each(
+    `width="400><figcaption>Dawn</figcaption><img src="b.jpg"`,
+    `width="400><!-- a 12" print --`,
+    `width="400>A print, 12" `,
+    `width="400 alt="Dawn"`,
+    `width="400 alt="`,
+    `height="300 alt="Width of the bay"`,
+    `width= alt="Dawn"`,
+    `width= alt=Dawn`,
+    `width=400<figcaption`,
+  )
+
+  expect with_width("<img {text}>") == "<img width=\"8\" {text}>"
+}
+
+test "one that may be her text stays, and so does one that keeps two others apart" {
+  text = each(
+    `srcset="x 800w alt="Dawn"`,
+    `sizes="9px><figcaption>Dawn</figcaption><img src="b.jpg"`,
+    `alt='Ann's sizes chart'`,
+    `alt=All sizes sold`,
+    `alt='Ann's' srcset="x"`,
+    `alt srcset="x" ="y"`,
+  )
+
+  expect stripped("<img {text}>") == "<img {text}>"
+  expect stripped("<img srcset='x' sizes='y' {text}>") == "<img {text}>"
 }
 
 // What follows draws a tag with one typo. It knows which bytes she meant as text, whatever a
