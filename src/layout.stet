@@ -10,9 +10,26 @@ import ./view { View }
 
 // These suit a browser's default type.
 const character_width = 8
+
 const text_line_height = 24
 
 pub data Dimensions { width: Pixels, height: Pixels }
+
+// A screen is written like 390x844 on the command line.
+pub Dimensions is Shown {
+  fn text(self) -> Text { "{@width}x{@height}" }
+}
+
+pub Dimensions is FromText {
+  misfit = "must be like 390x844, with each side from 1 to 1,000,000"
+
+  fn read(text: Str) -> Dimensions? {
+    (width, height) = text.cut('x')
+    Dimensions { width: try read_side(width), height: try read_side(try height) }
+  }
+}
+
+fn read_side(digits: Str) -> Pixels? { Pixels.of(try digits.parse_digits(10)) }
 
 // Where a picture begins on one screen. `container` is the nearest listed one, and `width` is the
 // most room that it gives the picture on any screen, or this screen's width if there's none.

@@ -14,34 +14,17 @@ import ./sheet
 // In the container list, shows is how many of a container's children are in view when the page
 // opens: 0 to 1,000,000, or blank for all. The rest take no room, and their pictures load late.
 data Options {
-  pages: Pages,                 // the HTML files to update in place
-  files: cli.File,              // the file list: path,width,height,bytes[,picture]
-  containers: cli.File,         // the container list: container,width[,columns][,up_to][,shows]
-  site: cli.File?,              // the site's top folder, if it isn't this one
-  screen_width: Pixels = 1440,  // the width of the first screen
-  screen_height: Pixels = 900,  // the height of the first screen
-  also_screen: List<Screen>,    // another screen to estimate, such as 390x844
-  dry_run: Bool,                // print the tags that would change, and write nothing
+  pages: Pages,                   // the HTML files to update in place
+  files: cli.File,                // the file list: path,width,height,bytes[,picture]
+  containers: cli.File,           // the container list: container,width[,columns][,up_to][,shows]
+  site: cli.File?,                // the site's top folder, if it isn't this one
+  screen_width: Pixels = 1440,    // the width of the first screen
+  screen_height: Pixels = 900,    // the height of the first screen
+  also_screen: List<Dimensions>,  // another screen to estimate, such as 390x844
+  dry_run: Bool,                  // print the tags that would change, and write nothing
 }
 
 type Pages = List<cli.File> where it.size > 0
-
-data Screen { width: Pixels, height: Pixels }
-
-Screen is Shown {
-  fn text(self) -> Text { "{@width}x{@height}" }
-}
-
-Screen is FromText {
-  misfit = "must be like 390x844, with each side from 1 to 1,000,000"
-
-  fn read(text: Str) -> Screen? {
-    (width, height) = text.cut('x')
-    Screen { width: try read_side(width), height: try read_side(try height) }
-  }
-}
-
-fn read_side(digits: Str) -> Pixels? { Pixels.of(try digits.parse_digits(10)) }
 
 Options is cli.Cli {
   pages as "PAGE",
@@ -97,10 +80,7 @@ fn read_site(options: Options) -> Site {
     catalog: read_list(options.files.path(), text => catalog.parse(text)),
     containers: read_list(options.containers.path(), text => containers.parse(text)),
     screens: [Dimensions { width: options.screen_width, height: options.screen_height }]
-      + options.also_screen.map(screen => Dimensions {
-        width: screen.width,
-        height: screen.height,
-      }),
+      + options.also_screen,
   }
 }
 
