@@ -58,14 +58,16 @@ fn main() -> u8 {
   // Pages don't depend on each other, so one that fails doesn't stop the rest.
   var exit_code: u8 = 0
   for file in options.pages {
-    page_code = update_page(file, top, site, options.dry_run) catch failure {
-      refuse(match failure {
-        Refusal(refusal) => refusal
+    outcome = update_page(file, top, site, options.dry_run) catch failure {
+      exit_code = refuse(match failure {
+        UnfitPage(unfit) => Refusal { message: "{file.text()}: {unfit.reason}" }
         io.Error(e) => Refusal { message: e.unquoted() }
       })
+
+      continue
     }
 
-    exit_code = max(exit_code, page_code)
+    exit_code = max(exit_code, print_outcome(file.text(), outcome, site))
   }
 
   exit_code
@@ -97,8 +99,10 @@ fn top_folder(options: Options) -> Text {
   path.trim_suffix("/") + "/"
 }
 
-// Returns the exit code that the page calls for.
-fn update_page(file: cli.File, top: Str, site: Site, is_dry_run: Bool) -> u8 {
+// A page's updates, and the lines that tell her of them.
+data Outcome { updates: List<Update>, lines: List<Text> }
+
+fn update_page(file: cli.File, top: Str, site: Site, is_dry_run: Bool) -> Outcome {
   claim if is_dry_run { io.update never called }
   claim never uses files except [files.read, io.update]
 
@@ -114,49 +118,62 @@ fn update_page(file: cli.File, top: Str, site: Site, is_dry_run: Bool) -> u8 {
     any io.real_path(_) returned real { not is_script(real) and not is_script(file.text()) }
   }
 
-  name = file.text()
-  full_path = io.real_path(file.path())
-  if is_script(name) or is_script(full_path) {
-    fail Refusal { message: "{name}: it's a script or JSON, and not a page" }
-  }
+  path = path_in_site(file, top)
+  if is_dry_run { preview(file, path, site) } else { save(file, path, site) }
+}
 
-  path = full_path.strip_prefix(top)
-    else fail Refusal { message: "{name}: it isn't inside the site's folder, which --site names" }
+fn preview(file: cli.File, path: Str, site: Site) -> Outcome {
+  original = io.read(file.path())
+  check_encoding(original)
+  updates = page.updates(original, path, site)
+  Outcome { updates, lines: report.preview(file.text(), original, updates) }
+}
 
-  var updates = List<Update>(), lines = List<Text>()
-  if is_dry_run {
-    original = io.read(file.path())
-    updates = plan(name, original, path, site)
-    lines = report.preview(name, original, updates)
-  } else {
-    io.update(file.path(), contents => {
-      // What's saved is the page as it was just read, with each of its image tags updated.
-      claim if succeeds {
-        contents is some(had) and result == page.apply(had, page.updates(had, path, site))
-      }
+fn save(file: cli.File, path: Str, site: Site) -> Outcome {
+  var outcome = Outcome { updates: [], lines: [] }
+  io.update(file.path(), contents => {
+    // What's saved is the page as it was just read, with each of its image tags updated.
+    claim if succeeds {
+      contents is some(had) and result == page.apply(had, page.updates(had, path, site))
+    }
 
-      original = contents else fail io.error(file.path(), :missing)
-      updates = plan(name, original, path, site)
-      lines = [report.summary(name, original, updates)]
-      page.apply(original, updates)
-    })
-  }
+    original = contents else fail io.error(file.path(), :missing)
+    check_encoding(original)
+    outcome.updates = page.updates(original, path, site)
+    outcome.lines = [report.summary(file.text(), original, outcome.updates)]
+    page.apply(original, outcome.updates)
+  })
 
-  for warning in report.warnings(name, updates, site.catalog) {
+  outcome
+}
+
+// Returns the exit code that the page calls for.
+fn print_outcome(name: Str, outcome: Outcome, site: Site) -> u8 {
+  for warning in report.warnings(name, outcome.updates, site.catalog) {
     Log.line("{system.unquoted_line(warning)}")
   }
 
-  for line in lines { Console.print(printf.replace_control_chars(line)) }
-  if report.has_mistake(updates) { mistake_code } else { 0 }
+  for line in outcome.lines { Console.print(printf.replace_control_chars(line)) }
+  if report.has_mistake(outcome.updates) { mistake_code } else { 0 }
 }
 
-fn plan(name: Str, original: [u8], path: Str, site: Site) -> List<Update> {
-  // This catches a picture that was named by mistake, and UTF-16, whose tags would be missed.
-  if original.has(0) {
-    fail Refusal { message: "{name}: it isn't HTML in UTF-8 or a similar encoding" }
-  }
+// Why a file that's named as a page is left alone.
+table UnfitPage | reason: Str {
+  script        | "it's a script or JSON, and not a page"
+  outside_site  | "it isn't inside the site's folder, which --site names"
+  binary        | "it isn't HTML in UTF-8 or a similar encoding"
+}
 
-  page.updates(original, path, site)
+// Returns where the page really is, from the site's top folder.
+fn path_in_site(file: cli.File, top: Str) -> Text {
+  full_path = io.real_path(file.path())
+  if is_script(file.text()) or is_script(full_path) { fail UnfitPage.script }
+  full_path.strip_prefix(top) else fail UnfitPage.outside_site
+}
+
+// This catches a picture that was named by mistake, and UTF-16, whose tags would be missed.
+fn check_encoding(contents: [u8]) {
+  if contents.has(0) { fail UnfitPage.binary }
 }
 
 // The new attributes' double quotes would end the strings in such a file.
