@@ -114,15 +114,6 @@ spec fn start_alike(a: [u8], b: [u8], size: Int) -> Bool {
   0 <= size < a.size and size < b.size and every at in 0..size { a[at] == b[at] }
 }
 
-proof fn run_stays(a: [u8], b: [u8], size: Int, from: Int, run: Run) {
-  require start_alike(a, b, size), 0 <= from <= size
-
-  spec end = run_end(a, from, run)
-  claim if end < size or (end == size and not continues(run, b[size])) {
-    run_end(b, from, run) == end
-  }
-}
-
 // Whether what `b` has at `end` ends an attribute if what `a` has there does.
 spec fn ends_alike(a: [u8], b: [u8], end: Int) -> Bool {
   start_alike(a, b, end)
@@ -155,8 +146,6 @@ proof fn starts_stay(a: [u8], b: [u8], starts: [Size]) {
 
   if starts.last() is some(last) {
     earlier = starts[..starts.size - 1]
-    prove attribute_at(b, last) == attribute_at(a, last)
-    run_stays(a, b, stop(a, starts), stop(a, earlier), :separators)
     if earlier.last() is some(previous) { attribute_stays(a, b, previous) }
 
     starts_stay(a, b, earlier)
