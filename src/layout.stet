@@ -214,8 +214,7 @@ fn ImpliedBody.close_child(edit self) {
 type Layout {
   screen_width: Pixels,
   body: ImpliedBody,
-  element: OpenElement,
-  outer_elements: List<OpenElement> = [],
+  elements: List<OpenElement>,  // the page itself, and then those that are open in it
   area: Area,
   outer_areas: List<Area> = [],
 }
@@ -225,7 +224,7 @@ fn Layout.new(screen_width: Pixels, body: Frozen<Container>?) -> Layout {
   var layout = Layout {
     screen_width,
     body: ImpliedBody { view: View.new(shows_on(screen_width, body)) },
-    element: OpenElement { role: :in_line, view: View.new(none), is_top: true },
+    elements: [OpenElement { role: :in_line, view: View.new(none), is_top: true }],
     area: Area { width: screen_width, line_top: 0 },
   }
 
@@ -245,19 +244,20 @@ fn shows_on(screen_width: Pixels, listed: Frozen<Container>?) -> Shows? {
 
 // `listed` is the element's entry in the container list.
 fn Layout.open(edit self, tag: html.Tag, listed: Frozen<Container>?) {
-  is_top = @element.is_top and is_outside_body(tag.name)
-  if @element.is_top and not is_top { @body.open_child(tag.name) }
+  edit parent = @elements[@elements.size - 1]
+  is_top = parent.is_top and is_outside_body(tag.name)
+  if parent.is_top and not is_top { @body.open_child(tag.name) }
 
   // An image has no children, so its own row mustn't put it out of view.
   shows = if tag.name == "img" { none } else { shows_on(@screen_width, listed) }
-  inside = @element.view.open_child(tag, shows)
+  inside = parent.view.open_child(tag, shows)
   role = if inside.hides_everything() {
     if listed is none { Role.in_line } else { :set_aside }
   } else {
     @role_of(tag.name, listed, shows)
   }
 
-  @outer_elements.push(replace(edit @element, OpenElement { role, view: inside, is_top }))
+  @elements.push(OpenElement { role, view: inside, is_top })
   match role {
     :area => {
       top = @area.start_cell()
@@ -274,10 +274,10 @@ fn Layout.open(edit self, tag: html.Tag, listed: Frozen<Container>?) {
 }
 
 fn Layout.close(edit self) {
-  parent = @outer_elements.pop() else panic("only an open element is closed")
-  closed = replace(edit @element, parent)
-  @element.view.close_child()
-  if @element.is_top and not closed.is_top { @body.close_child() }
+  closed = @elements.pop() else panic("the page itself is open")
+  edit parent = @elements.last() else panic("only an open element is closed")
+  parent.view.close_child()
+  if parent.is_top and not closed.is_top { @body.close_child() }
   match closed.role {
     :area => {
       bottom = @leave_area()
@@ -335,7 +335,7 @@ fn Layout.leave_area(edit self) -> Int {
 fn Layout.add_text(edit self, characters: Size) {
   claim if (old self).is_beyond_shows() { identical(@area, old @area) }
 
-  if @element.is_top { @body.has_begun = true }
+  if @innermost().is_top { @body.has_begun = true }
   if @takes_room() and not @is_grid() { @area.add_text(characters) }
 }
 
@@ -360,13 +360,15 @@ fn Layout.nearest_container(self) -> Frozen<Container>? {
   @area.listed else @outer_areas.last()?.listed
 }
 
+fn Layout.innermost(self) -> OpenElement { @elements[@elements.size - 1] }
+
 fn Layout.is_grid(self) -> Bool { @area.columns > 1 }
 
 // These three are about whatever comes next in the innermost element.
 fn Layout.takes_room(self) -> Bool { not @is_hidden() and not @is_beyond_shows() }
 
-fn Layout.is_hidden(self) -> Bool { @element.view.is_hidden() }
+fn Layout.is_hidden(self) -> Bool { @innermost().view.is_hidden() }
 
 fn Layout.is_beyond_shows(self) -> Bool {
-  @element.view.is_beyond_shows() or @body.view.is_beyond_shows()
+  @innermost().view.is_beyond_shows() or @body.view.is_beyond_shows()
 }
