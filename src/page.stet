@@ -74,10 +74,11 @@ pub fn updates(page: [u8], path: Str, site: Site) -> List<Update> {
   })
 
   choices = loading.choose(candidates)
-  written = List.filled_by(
-    tags.size,
-    at => update_for(page, tags[at], estimates[at].place, choices[at], site.catalog),
-  )
+  var written = List<Update>()
+  written.reserve(tags.size)
+  for at, image in take tags {
+    written.push(update_for(page, image, estimates[at].place, choices[at], site.catalog))
+  }
 
   prove written.map(update => update.image.dimensions()) == dimensions
 
@@ -122,7 +123,13 @@ spec fn may_change(image: Image, attribute: Attribute) -> Bool {
       and image.offered.any(file => file is :listed(_)))
 }
 
-fn update_for(page: [u8], image: Image, place: Place, choice: Loading, files: Catalog) -> Update {
+fn update_for(
+  page: [u8],
+  take image: Image,
+  place: Place,
+  choice: Loading,
+  files: Catalog,
+) -> Update {
   claim result.image == image and result.place == place and result.is_retouch_of(page)
   claim result.has_right_size_and_ladder(page, files)
   claim result.value(:loading) == choice.name.bytes
