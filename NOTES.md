@@ -49,7 +49,8 @@
 ### Ladders and `sizes`
 - A version's address is relative if `src` is, follows the page's `<base>`, and keeps the query or
   fragment of `src`. Paths are matched with their case, and with their accents encoded as they are.
-- A picture with no smaller version still gets a `srcset`, of one file.
+- A picture with no smaller version still gets a `srcset`, of one file. Of two smaller versions with one
+  width, the lighter is offered.
 - If the nearest container has only a plain row, `sizes` is a column's width, or the named file's if
   that's less. With no container it's the named file's, and the ladder is for the widest screen.
 - If it has `up_to` rows, a picture's width on a screen is the lesser of the screen's and the row's, divided
@@ -60,7 +61,7 @@
 ### Editing a tag
 - New attributes go after a tag's last one, or straight after `<img` if the tag has a typo. That's a name
   with a quote, `<` or `=` in it, a lone name with no space before it, or one of the five values with its
-  closing quote missing.
+  closing quote missing. A value that's already right keeps its spelling.
 - In a tag with no other typo, a quoted value has only lost its closing quote if it ends with a space, a
   name and `=`, or has a `>` that's neither in parentheses nor in an SVG's `data:` address.
 - A tag that holds PHP is updated. If a `>` or a quote of the code seems to end the tag or an old value,
@@ -96,7 +97,8 @@
 - A closed `<details>` is estimated as if it were open and held only its first `<summary>` child, and the
   rest of it is hidden. For `shows`, that summary is its first child, wherever it's written.
 - `shows` counts children as they're written, so a hidden one, a `<br>`, a `<script>` or a `<source>` is
-  one, and a comment or a `<tbody>` that's left out isn't. Text is in view until the last child in view has
-  ended. A container that shows 0 takes no cell and ends no line, but is still its parent's child.
+  one, and a comment or a `<tbody>` that's left out isn't. Once the last child in view has ended, all the
+  rest is out of view, at any depth, text included. A container that shows 0 takes no cell and ends no line,
+  but is still its parent's child.
 - If a page leaves out `<body>`, the body's children start at the first text or element that can't be in
   a head. `<html>` and `<head>` are never among them.
