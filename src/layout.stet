@@ -10,7 +10,6 @@ import ./view { View }
 
 // These suit a browser's default type.
 const character_width = 8
-
 const text_line_height = 24
 
 pub data Dimensions { width: Pixels, height: Pixels }
